@@ -1,0 +1,44 @@
+import ./samples
+
+// Returns the complaint about the example, once `right` has been replaced with `wrong`.
+fn complaint(right: Str, wrong: Str) -> Text {
+  _ = read(samples.example_json.replace(right, wrong)) catch e { return "{e}" }
+  "accepted"
+}
+
+test "the example is read" {
+  example = read(samples.example_json)
+  expect example.trees_planted == 550 and example.last_age() == 50
+  expect example.prices[1].lengths_m == [1.5, 2.0]
+}
+
+test "a number out of range is refused by name" {
+  expect complaint(`"trees_planted": 550`, `"trees_planted": 0`)
+    == `"trees_planted": must be 1 to 1000000`
+  expect complaint(`"discount_percent": 6`, `"discount_percent": 0`)
+    == `"discount_percent": must be 0.01 to 100.0`
+  expect complaint(`"max_percent": 40`, `"max_percent": 100`)
+    == `"thinning.max_percent": must be 0 to 99`
+  expect complaint(`"diameter_cm": 53`, `"diameter_cm": "NaN"`)
+    == `"growth[7].diameter_cm": must be 0.0 to 300.0`
+  expect complaint("[2, 3]", "[0, 3]") == `"prices[0].lengths_m[0]": must be 0.1 to 60.0`
+}
+
+test "a curve that is out of order or runs backward is refused" {
+  expect complaint(`"age": 5,`, `"age": 3,`) == `"growth": age must rise from row to row`
+  expect complaint(`"diameter_cm": 53`, `"diameter_cm": 47`)
+    == `"growth": diameter_cm can't fall with age`
+  expect complaint(`"height_m": 27`, `"height_m": 25`) == `"growth": height_m can't fall with age`
+  expect complaint(`_ha": 15`, `_ha": 8`)
+    == `"crowding": basal_area_m2_per_ha must rise from row to row`
+  expect complaint(`"height_percent": 0`, `"height_percent": 1`)
+    == `"taper": needs at least two rows, and the first at height_percent 0`
+  expect complaint(`"height_percent": 50`, `"height_percent": 30`)
+    == `"taper": height_percent must rise from row to row`
+  expect complaint(`"diameter_percent": 38`, `"diameter_percent": 61`)
+    == `"taper": diameter_percent can't rise with height`
+}
+
+test "a misspelled cost is refused, and not taken as zero" {
+  expect complaint("upkeep_per_year", "upkeep").contains("isn't allowed here")
+}
