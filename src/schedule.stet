@@ -1,0 +1,142 @@
+// The record of one planting, from the seedlings to the harvest. Every number in a report comes
+// from a Schedule, and only `follow` can make one, so the rules here hold whatever the search
+// proposes.
+import ./money
+import ./plot { Age, Plot, Share, Trees }
+import ./stand { Stand }
+import ./trunk { Timber, Trunk }
+
+// A thinning to make at this age, by this many of the rules' steps.
+pub data Choice { age: Age, steps: Share }
+
+// A thinning or the harvest.
+pub data Cut {
+  age: Age,
+  lost: Trees,      // since the cut before
+  standing: Trees,  // just before this cut
+  trees: Trees,
+  trunk: Trunk,
+  timber: Timber,  // from each tree
+  costs: Int,
+}
+
+pub fn Cut.sales(self) -> Int { @trees * @timber.rupiah }
+pub fn Cut.net(self) -> Int { @sales() - @costs }
+
+pub type Schedule {
+  pub readonly planted: Trees,
+  pub readonly max_percent: Share,
+  pub readonly thinnings: List<Cut>,
+  pub readonly harvest: Cut,
+  pub readonly peak_basal_area: F64,  // the most that any year began with, in m2 per ha
+}
+  // The trees thinned, lost and finally felled add up exactly to the number planted.
+  claim @thinnings.sum(cut => cut.trees)
+      + @thinnings.sum(cut => cut.lost)
+      + @harvest.lost
+      + @harvest.trees
+    == @planted
+
+  // No thinning removes more than the allowed share of the trees that really are standing.
+  claim every cut in @thinnings { cut.trees * 100 <= cut.standing * @max_percent }
+  claim is_counted_down(@thinnings, @planted)
+
+  // A thinning never clears the plot, and the harvest always does.
+  claim every cut in @thinnings { cut.trees < cut.standing }
+  claim @harvest.trees == @harvest.standing
+
+spec fn is_counted_down(cuts: [Cut], planted: Int) -> Bool {
+  every i, cut in cuts { cut.standing == planted - gone(cuts[..i]) - cut.lost }
+}
+
+spec fn gone(cuts: [Cut]) -> Int { cuts.sum(cut => cut.trees) + cuts.sum(cut => cut.lost) }
+
+// Grows a planting, makes the chosen thinnings that come before `harvest_age`, and fells the rest.
+// A thinning that comes to less than one tree isn't made.
+pub fn follow(plot: Plot, choices: [Choice], harvest_age: Age) -> Schedule {
+  require 1 <= harvest_age <= plot.last_age()
+  claim result.planted == plot.trees_planted and result.max_percent == plot.thinning.max_percent
+  claim result.harvest.age == harvest_age
+
+  var stand = Stand.plant(plot), thinnings = List<Cut>(), lost = 0, peak_basal_area = 0.0
+  while stand.age < harvest_age {
+    invariant lost >= 0 and gone(thinnings) + lost + stand.standing == plot.trees_planted
+    invariant is_counted_down(thinnings, plot.trees_planted)
+    invariant every cut in thinnings {
+      cut.trees < cut.standing and cut.trees * 100 <= cut.standing * plot.thinning.max_percent
+    }
+
+    if choices.first_where(choice => choice.age == stand.age) is some(choice) {
+      before = stand
+      trees = stand.thin(plot.thinning, choice.steps)
+      if trees > 0 {
+        thinnings.push(record_cut(plot, before, lost, trees))
+        lost = 0
+      }
+    }
+
+    peak_basal_area = max(peak_basal_area, stand.basal_area_m2_per_ha(plot))
+    lost += stand.grow(plot)
+  }
+
+  Schedule {
+    planted: plot.trees_planted,
+    max_percent: plot.thinning.max_percent,
+    thinnings,
+    harvest: record_cut(plot, stand, lost, stand.standing),
+    peak_basal_area,
+  }
+}
+
+fn record_cut(plot: Plot, stand: Stand, lost: Trees, trees: Trees) -> Cut {
+  claim result.age == stand.age and result.standing == stand.standing
+  claim result.lost == lost and result.trees == trees
+
+  trunk = stand.trunk(plot)
+  costs = money.cost_of_cut(plot.costs, trees)
+  Cut {
+    age: stand.age,
+    lost,
+    standing: stand.standing,
+    trees,
+    trunk,
+    timber: trunk.timber(plot),
+    costs,
+  }
+}
+
+pub fn Schedule.cuts(self) -> List<Cut> { @thinnings + [@harvest] }
+
+pub fn Schedule.trees_thinned(self) -> Int { @thinnings.sum(cut => cut.trees) }
+
+pub fn Schedule.trees_lost(self) -> Int {
+  claim @trees_thinned() + result + @harvest.trees == @planted
+
+  @thinnings.sum(cut => cut.lost) + @harvest.lost
+}
+
+// What the rest of this planting is worth at `age`, just before any cut of that year. Upkeep is
+// paid at the end of each year, so that year's is already spent.
+pub fn Schedule.value_from(self, plot: Plot, age: Age) -> F64 {
+  var value = 0.0
+  for year in age + 1..=@harvest.age {
+    value -= F64(plot.costs.upkeep_per_year) * money.discount(plot, year - age)
+  }
+
+  for cut in @cuts() {
+    if cut.age >= age {
+      value += F64(cut.net()) * money.discount(plot, cut.age - age)
+    }
+  }
+
+  value
+}
+
+// What one planting is worth on the day that it's planted.
+pub fn Schedule.present_value(self, plot: Plot) -> F64 {
+  @value_from(plot, 0) - F64(plot.costs.planting)
+}
+
+pub fn Schedule.land_value(self, plot: Plot) -> F64 {
+  money.land_value(plot, @present_value(plot), @harvest.age)
+}
