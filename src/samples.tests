@@ -1,5 +1,5 @@
 // Plots that the tests of several modules share.
-import ./plot { CrowdingRow, GrowthRow, Plot, Price, TaperRow, Tenths, ThinningRules }
+import ./plot { Costs, CrowdingRow, GrowthRow, Plot, Price, Share, TaperRow, Tenths, ThinningRules }
 
 pub const example_json: [u8] = embed "../examples/plot.json"
 
@@ -35,4 +35,55 @@ pub fn straight_taper(tip_percent: F64) -> List<TaperRow> {
 
 pub fn price(min_diameter_cm: Tenths, lengths_m: [Tenths], rupiah_per_m3: Int) -> Price {
   Price { name: "log", min_diameter_cm, lengths_m: lengths_m.map(length => length), rupiah_per_m3 }
+}
+
+// Generated tests take one of these. Its plot is crowded, and has so few years that a test can try
+// every schedule.
+pub data SmallPlot {
+  trees: SmallCount,
+  years: SmallAge,
+  discount_percent: SmallCount,
+  loss_percent: Few,
+  thick_price: Few,
+  cost: Few,
+  max_percent: Share,
+  steps: Few,
+  max_count: Few,
+  first_age: Few,
+  years_apart: Few,
+}
+
+type Few = Int where 0 <= it <= 3
+type SmallAge = Int where 1 <= it <= 7
+type SmallCount = Int where 1 <= it <= 100
+
+pub fn SmallPlot.plot(self) -> Plot {
+  Plot {
+    area_ha: 0.05,
+    trees_planted: @trees,
+    discount_percent: F64(@discount_percent),
+    growth: [
+      GrowthRow { age: 0, diameter_cm: 1.0, height_m: 0.5 },
+      GrowthRow { age: @years, diameter_cm: 40.0, height_m: 3.0 },
+    ],
+    crowding: [
+      crowding(2.0, 100.0, F64(@loss_percent)),
+      crowding(30.0, 10.0, F64(10 * @loss_percent)),
+    ],
+    taper: straight_taper(60.0),
+    prices: [price(5.0, [0.5], 1_000_000), price(20.0, [1.0], @thick_price * 3_000_000)],
+    costs: Costs {
+      planting: @cost * 100_000,
+      upkeep_per_year: @cost * 10_000,
+      per_cut: @cost * 5_000,
+      per_tree_cut: @cost * 200,
+    },
+    thinning: ThinningRules {
+      max_percent: @max_percent,
+      step_percent: 25 + 10 * @steps,
+      max_count: @max_count,
+      first_age: 1 + @first_age,
+      min_years_apart: 1 + @years_apart,
+    },
+  }
 }

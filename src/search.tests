@@ -1,0 +1,66 @@
+import ./samples { SmallPlot, plain, price }
+
+// Lists every way to thin from `age` until the harvest, straight from the rules.
+fn allowed(rules: ThinningRules, age: Int, harvest_age: Int, count: Int) -> List<List<Choice>> {
+  if age >= harvest_age or count == 0 { return [[]] }
+
+  var all_ways = allowed(rules, age + 1, harvest_age, count)
+  for rest in allowed(rules, age + rules.min_years_apart, harvest_age, count - 1) {
+    var steps = 1
+    while (steps - 1) * rules.step_percent < rules.max_percent {
+      var way: List<Choice> = [Choice { age, steps }]
+      way.extend(rest)
+      all_ways.push(way)
+      steps += 1
+    }
+  }
+
+  all_ways
+}
+
+// Returns the most thinnings that any proposal has.
+fn expect_unbeaten(plot: Plot) -> Int {
+  rules = plot.thinning
+  proposals = propose(plot)
+  expect proposals.map(proposal => proposal.harvest_age)
+    == List.filled_by(plot.last_age(), i => i + 1)
+  for proposal in proposals {
+    age = proposal.harvest_age
+    ways = allowed(rules, rules.first_age, age, rules.max_count)
+    expect ways.has(proposal.choices)
+
+    value = schedule.follow(plot, proposal.choices, age).present_value(plot)
+    for way in ways {
+      expect schedule.follow(plot, way, age).present_value(plot) <= value + 1e-6
+    }
+  }
+
+  proposals.map(proposal => proposal.choices.size).max() else 0
+}
+
+test "no allowed schedule beats the proposal for its harvest age" (small: SmallPlot) {
+  _ = expect_unbeaten(small.plot())
+}
+
+test "a crowded plot is thinned as often as it may be" {
+  small = SmallPlot {
+    trees: 100,
+    years: 7,
+    discount_percent: 5,
+    loss_percent: 2,
+    thick_price: 3,
+    cost: 1,
+    max_percent: 40,
+    steps: 0,
+    max_count: each(0..=3),
+    first_age: 0,
+    years_apart: each(0, 1),
+  }
+
+  expect expect_unbeaten(small.plot()) == small.max_count
+}
+
+test "a thinning that gains nothing isn't proposed" {
+  worthless = Plot { ..plain(), prices: [price(0.0, [1.0], 0)] }
+  expect propose(worthless).all(proposal => proposal.choices.is_empty())
+}
