@@ -115,3 +115,6 @@ pub fn read(source: [u8]) -> Plot { json.decode_strict<Plot>(source) }
 
 // The age at which the growth data ends. No tree is grown past it.
 pub fn Plot.last_age(self) -> Age { @growth[@growth.size - 1].age }
+
+// The basal area at which the crowding data ends.
+pub fn Plot.last_basal_area(self) -> F64 { @crowding[@crowding.size - 1].basal_area_m2_per_ha }

@@ -79,7 +79,7 @@ fn Branch.each_thinning(self, plot: Plot, edit market: Market, visit: fn(take Br
     last_cut = cut
 
     visit(Branch {
-      choices: Frozen.of(@choices.value + [Choice { age: stand.age, steps }]),
+      choices: Frozen.of(copy @choices.value + [Choice { age: stand.age, steps }]),
       earned: @earned + market.value_of_cut(plot, stand, cut),
       standing: market.value_of_cut(plot, stand, stand.standing),
       stand,

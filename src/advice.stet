@@ -1,0 +1,46 @@
+// Picks the schedule that gives the land the most value, and says what to be wary of.
+import ./plot { Plot }
+import ./schedule { Schedule }
+import ./search
+
+pub type Warning = limited_by_growth_data | beyond_crowding_data | does_not_pay
+
+pub data Advice {
+  best: Schedule,
+  unthinned: Schedule,  // the best that has no thinnings, to compare with
+  warnings: List<Warning>,
+}
+
+pub fn advise(plot: Plot) -> Advice {
+  claim result.best.planted == plot.trees_planted
+  claim result.best.max_percent == plot.thinning.max_percent
+
+  // The harvest is never past the growth data, and it's flagged just when no later age has data.
+  claim any row in plot.growth { result.best.harvest.age <= row.age }
+  claim result.warnings.has(:limited_by_growth_data)
+    == every row in plot.growth { row.age <= result.best.harvest.age }
+
+  proposals = search.propose(plot)
+  proposal = proposals.max_by(proposal => {
+    schedule.follow(plot, proposal.choices, proposal.harvest_age).land_value(plot)
+  }) else panic("the growth data has at least one year")
+
+  best = schedule.follow(plot, proposal.choices, proposal.harvest_age)
+  Advice { unthinned: best_unthinned(plot), warnings: warnings_for(plot, best), best }
+}
+
+fn best_unthinned(plot: Plot) -> Schedule {
+  schedules = List.filled_by(plot.last_age(), i => schedule.follow(plot, [], i + 1))
+  schedules.max_by(each_age => each_age.land_value(plot))
+    else panic("the growth data has at least one year")
+}
+
+fn warnings_for(plot: Plot, best: Schedule) -> List<Warning> {
+  claim result.has(:limited_by_growth_data) == (best.harvest.age == plot.last_age())
+
+  var warnings = List<Warning>()
+  if best.harvest.age == plot.last_age() { warnings.push(:limited_by_growth_data) }
+  if best.peak_basal_area > plot.last_basal_area() { warnings.push(:beyond_crowding_data) }
+  if best.land_value(plot) <= 0.0 { warnings.push(:does_not_pay) }
+  warnings
+}

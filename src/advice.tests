@@ -1,0 +1,46 @@
+import ./plot { Costs, GrowthRow, ThinningRules }
+import ./samples { SmallPlot, crowding, plain, price }
+
+// The plain plot, with crowding data that covers it.
+fn roomy(discount_percent: F64) -> Plot {
+  Plot { ..plain(), discount_percent, crowding: [crowding(100.0, 100.0, 0.0)] }
+}
+
+// A plain tree's value is in proportion to its age cubed, so the land's is to age^3 / (1.25^age -
+// 1). That is 125.1 at age 11, 127.5 at 12 and 127.8 at 13, and falls to 126.2 at 14.
+test "the harvest age is Faustmann's" {
+  advice = advise(Plot { ..roomy(25.0), thinning: ThinningRules { max_percent: 0 } })
+  expect advice.best.harvest.age == 13 and advice.warnings == []
+}
+
+test "a harvest is flagged at the end of the data, and not a year before it" {
+  last_age = each(12, 13, 14)
+  growth: List<GrowthRow> = [
+    GrowthRow { age: last_age, diameter_cm: 2.0 * F64(last_age), height_m: F64(last_age) },
+  ]
+  advice = advise(Plot { ..roomy(25.0), growth, thinning: ThinningRules { max_percent: 0 } })
+  expect advice.best.harvest.age == min(last_age, 13)
+  expect advice.warnings.has(:limited_by_growth_data) == (last_age <= 13)
+}
+
+test "a stand that outgrows the crowding data is flagged" {
+  plot = Plot { ..roomy(25.0), crowding: [crowding(1.0, 100.0, 0.0)] }
+  expect advise(plot).warnings == [:beyond_crowding_data]
+}
+
+test "a plot that loses money is flagged" {
+  plot = Plot { ..roomy(25.0), costs: Costs { planting: 1_000_000_000 } }
+  expect advise(plot).warnings.has(:does_not_pay)
+}
+
+test "of ages that are worth the same, the earliest is chosen" {
+  advice = advise(Plot { ..roomy(10.0), prices: [price(0.0, [1.0], 0)] })
+  expect advice.best.harvest.age == 1 and advice.warnings == [:does_not_pay]
+}
+
+test "the advice is never worse than not thinning" (small: SmallPlot) {
+  plot = small.plot()
+  advice = advise(plot)
+  expect advice.unthinned.thinnings.is_empty()
+  expect advice.best.land_value(plot) >= advice.unthinned.land_value(plot) - 1e-3
+}
