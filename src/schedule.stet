@@ -115,6 +115,10 @@ pub fn Schedule.trees_lost(self) -> Int {
   @thinnings.sum(cut => cut.lost) + @harvest.lost
 }
 
+pub fn Schedule.total_costs(self, plot: Plot) -> Int {
+  plot.costs.planting + @harvest.age * plot.costs.upkeep_per_year + @cuts().sum(cut => cut.costs)
+}
+
 // What the rest of this planting is worth at `age`, just before any cut of that year. Upkeep is
 // paid at the end of each year, so that year's is already spent.
 pub fn Schedule.value_from(self, plot: Plot, age: Age) -> F64 {

@@ -1,0 +1,141 @@
+// Words the advice for the terminal.
+import unicode
+import ./advice { Advice, Warning }
+import ./money
+import ./plot { Plot, Tenths }
+import ./schedule { Cut, Schedule }
+
+pub fn full(plot: Plot, advice: Advice) -> Text {
+  var sections: List<Text> = [headline(advice.best)]
+  for warning in advice.warnings { sections.push(warning_text(plot, advice.best, warning)) }
+  sections.push(schedule_table(advice.best))
+  sections.push(log_table(plot, advice.best))
+  sections.push(income_table(plot, advice))
+  sections.join("\n")
+}
+
+fn headline(best: Schedule) -> Text {
+  ages = best.thinnings.map(cut => "{cut.age}")
+  thinning = match ages {
+    [] => "Don't thin"
+    [only] => "Thin at age {only}"
+    else => "Thin at ages {ages[..ages.size - 1].join(", ")} and {ages[ages.size - 1]}"
+  }
+
+  "{thinning}. Fell at age {best.harvest.age}.\n"
+}
+
+fn warning_text(plot: Plot, best: Schedule, warning: Warning) -> Text {
+  match warning {
+    :limited_by_growth_data => """
+      WARNING: This harvest age is limited by the growth data, which ends at age {plot.last_age()}.
+      A later harvest may be better. Add older ages to the growth curve.
+
+      """
+    :beyond_crowding_data => """
+      WARNING: The stand reaches {best.peak_basal_area.to_fixed(1)} m2/ha, but the crowding data ends at {plot.last_basal_area()}.
+      Its last row was used beyond that, which may overstate growth.
+
+      """
+    :does_not_pay => """
+      WARNING: Teak doesn't pay here at a discount rate of {plot.discount_percent}%.
+      This schedule only loses the least.
+
+      """
+  }
+}
+
+fn schedule_table(best: Schedule) -> Text {
+  var rows: List<List<Text>> = [
+    ["Work", "Age", "Lost", "Standing", "Cut", "Share", "Sales Rp", "Costs Rp", "Net Rp"],
+  ]
+  for cut in best.thinnings {
+    rows.push(schedule_row("Thin", cut, "{share_percent(cut)}%"))
+  }
+
+  rows.push(schedule_row("Fell", best.harvest, "all"))
+
+  fates = [
+    "{best.trees_thinned().with_commas()} thinned",
+    "{best.trees_lost().with_commas()} lost",
+    "{best.harvest.trees.with_commas()} felled",
+  ]
+  "SCHEDULE\n{labeled_table(rows)}{fates.join(" + ")} = {best.planted.with_commas()} planted\n"
+}
+
+fn schedule_row(work: Str, cut: Cut, share: Str) -> List<Text> {
+  [
+    work,
+    "{cut.age}",
+    cut.lost.with_commas(),
+    cut.standing.with_commas(),
+    cut.trees.with_commas(),
+    share,
+    cut.sales().with_commas(),
+    cut.costs.with_commas(),
+    cut.net().with_commas(),
+  ]
+}
+
+fn share_percent(cut: Cut) -> Text { (100.0 * F64(cut.trees) / F64(cut.standing)).to_fixed(0) }
+
+fn log_table(plot: Plot, best: Schedule) -> Text {
+  var rows: List<List<Text>> = [
+    ["Age", "Diameter cm", "Height m", "m3", "Rp", "Logs in m, from the stump up"],
+  ]
+  for cut in best.cuts() {
+    rows.push([
+      "{cut.age}",
+      Tenths.units(cut.trunk.diameter_mm).text(),
+      (F64(cut.trunk.height_cm) / 100.0).to_fixed(1),
+      cut.timber.volume_m3.to_fixed(3),
+      cut.timber.rupiah.with_commas(),
+      log_list(plot, cut),
+    ])
+  }
+
+  "EACH TRUNK\n{unicode.format_table(rows, [unicode.Align.right; 5])}"
+}
+
+// Lists the lengths of a trunk's logs by class, as in "A2 2.5, A1 2.0+1.5".
+fn log_list(plot: Plot, cut: Cut) -> Text {
+  if cut.timber.logs.is_empty() { return "none that sell" }
+
+  var classes = List<Text>()
+  for run in cut.timber.logs.chunks_by(log => log.price_row) {
+    lengths = run.map(log => Tenths.units(log.end - log.start).text())
+    classes.push("{plot.prices[run[0].price_row].name} {lengths.join("+")}")
+  }
+
+  classes.join(", ")
+}
+
+fn income_table(plot: Plot, advice: Advice) -> Text {
+  best = advice.best
+  sales = best.cuts().sum(cut => cut.sales())
+  costs = best.total_costs(plot)
+  land_value = best.land_value(plot)
+  rows: List<List<Text>> = [
+    ["Sales from one planting", sales.with_commas()],
+    ["Planting, upkeep and cutting", costs.with_commas()],
+    ["Net income from one planting", (sales - costs).with_commas()],
+    ["  discounted at {plot.discount_percent}% a year", rounded(best.present_value(plot))],
+    ["Land value, replanting forever", rounded(land_value)],
+    ["  per hectare", rounded(land_value / plot.area_ha)],
+    ["  as a yearly income", rounded(money.yearly_equivalent(plot, land_value))],
+    [
+      "  if never thinned, and felled at age {advice.unthinned.harvest.age}",
+      rounded(advice.unthinned.land_value(plot)),
+    ],
+  ]
+  "EXPECTED INCOME, Rp\n{labeled_table(rows)}"
+}
+
+// The first column has words, and the others have numbers.
+fn labeled_table(rows: [List<Text>]) -> Text {
+  alignments = List.filled_by(rows[0].size, i => if i == 0 { unicode.Align.left } else { :right })
+  unicode.format_table(rows, alignments)
+}
+
+// Adding zero turns the -0 that a small loss rounds to into 0.
+fn rounded(rupiah: F64) -> Text { (rupiah.round() + 0.0).to_fixed(0).with_commas() }
