@@ -33,7 +33,7 @@ fn refusal(message: Str) -> CommandResult {
   CommandResult { exit_code: 2, stderr: "teak: {message}\n" }
 }
 
-test "prints the schedule, the logs and the income" with scenarios {
+test "prints the schedule, the logs, the income and the cost of felling early" with scenarios {
   with_plot(small_plot, () => {
     stdout = """
       Thin at age 8. Fell at age 12.
@@ -58,6 +58,17 @@ test "prints the schedule, the logs and the income" with scenarios {
         per hectare                            14,985,730
         as a yearly income                        374,643
         if never thinned, and felled at age 8   1,366,243
+
+      FELLING EARLY
+      The cost is how much more it's worth, in that year, to keep to the schedule.
+      Age    Cash Rp    Cost Rp  Cost per Rp 100 of cash
+        5  1,486,310  1,901,782                      128
+        6  2,120,246  2,490,512                      117
+        7  2,857,354  3,281,737                      115
+        8  7,393,088    656,418                        9
+        9  6,610,570  1,119,234                       17
+       10  8,036,856  2,001,042                       25
+       11  9,573,772  3,349,244                       35
 
       """
     expect run_command("plot.json") == CommandResult { stdout }
@@ -95,6 +106,7 @@ test "a plot that loses all of its trees doesn't pay" with scenarios {
     printed = run_command("plot.json").stdout
     expect printed.contains("WARNING: Teak doesn't pay here at a discount rate of 25%.")
     expect printed.contains("0 thinned + 100 lost + 0 felled = 100 planted")
+    expect printed.ends_with("No earlier harvest would raise any cash.\n")
   })
 }
 

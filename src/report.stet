@@ -1,6 +1,7 @@
 // Words the advice for the terminal.
 import unicode
 import ./advice { Advice, Warning }
+import ./early
 import ./money
 import ./plot { Plot, Tenths }
 import ./schedule { Cut, Schedule }
@@ -11,6 +12,7 @@ pub fn full(plot: Plot, advice: Advice) -> Text {
   sections.push(schedule_table(advice.best))
   sections.push(log_table(plot, advice.best))
   sections.push(income_table(plot, advice))
+  sections.push(early_table(plot, advice.best))
   sections.join("\n")
 }
 
@@ -129,6 +131,30 @@ fn income_table(plot: Plot, advice: Advice) -> Text {
     ],
   ]
   "EXPECTED INCOME, Rp\n{labeled_table(rows)}"
+}
+
+fn early_table(plot: Plot, best: Schedule) -> Text {
+  harvests = early.harvests(plot, best).filter(harvest => harvest.cash > 0)
+  if harvests.is_empty() {
+    return "FELLING EARLY\nNo earlier harvest would raise any cash.\n"
+  }
+
+  var rows: List<List<Text>> = [["Age", "Cash Rp", "Cost Rp", "Cost per Rp 100 of cash"]]
+  for harvest in harvests {
+    cost_per_hundred = 100.0 * harvest.cost / F64(harvest.cash)
+    rows.push([
+      "{harvest.age}",
+      harvest.cash.with_commas(),
+      rounded(harvest.cost),
+      rounded(cost_per_hundred),
+    ])
+  }
+
+  """
+    FELLING EARLY
+    The cost is how much more it's worth, in that year, to keep to the schedule.
+    {unicode.format_table(rows, [unicode.Align.right; 4])}
+    """
 }
 
 // The first column has words, and the others have numbers.

@@ -26,6 +26,7 @@ pub fn Cut.net(self) -> Int { @sales() - @costs }
 pub type Schedule {
   pub readonly planted: Trees,
   pub readonly max_percent: Share,
+  choices: List<Choice>,
   pub readonly thinnings: List<Cut>,
   pub readonly harvest: Cut,
   pub readonly peak_basal_area: F64,  // the most that any year began with, in m2 per ha
@@ -82,6 +83,7 @@ pub fn follow(plot: Plot, choices: [Choice], harvest_age: Age) -> Schedule {
   Schedule {
     planted: plot.trees_planted,
     max_percent: plot.thinning.max_percent,
+    choices,
     thinnings,
     harvest: record_cut(plot, stand, lost, stand.standing),
     peak_basal_area,
@@ -103,6 +105,13 @@ fn record_cut(plot: Plot, stand: Stand, lost: Trees, trees: Trees) -> Cut {
     timber: trunk.timber(plot),
     costs,
   }
+}
+
+// The same schedule, cut short by a harvest at this age.
+pub fn Schedule.felled_at(self, plot: Plot, age: Age) -> Schedule {
+  require age <= @harvest.age
+
+  follow(plot, @choices, age)
 }
 
 pub fn Schedule.cuts(self) -> List<Cut> { @thinnings + [@harvest] }

@@ -1,0 +1,23 @@
+// What it costs a family that follows the best schedule to fell the plot ahead of it, just once.
+import ./money
+import ./plot { Age, Plot }
+import ./schedule { Schedule }
+
+// Both amounts are in rupiah of that year.
+pub data EarlyHarvest { age: Age, cash: Int, cost: F64 }
+
+pub fn harvest_at(plot: Plot, best: Schedule, age: Age) -> EarlyHarvest {
+  require 1 <= age <= best.harvest.age
+
+  // Either way the land is then replanted on the best schedule, which felling early brings forward.
+  land_value = best.land_value(plot)
+  cash = best.felled_at(plot, age).harvest.net()
+  if_felled = F64(cash) + land_value
+  if_kept = best.value_from(plot, age) + land_value * money.discount(plot, best.harvest.age - age)
+  EarlyHarvest { age, cash, cost: if_kept - if_felled }
+}
+
+// Returns one for each age before the best harvest, in order.
+pub fn harvests(plot: Plot, best: Schedule) -> List<EarlyHarvest> {
+  List.filled_by(best.harvest.age - 1, i => harvest_at(plot, best, i + 1))
+}
