@@ -1,19 +1,26 @@
-// teak PLOT
+// teak PLOT [--expense RUPIAH --at-age YEARS]
 //
 // Exits with 2 if the command line or the plot is wrong, and with 3 if the output was lost.
 import cli
 import io
 import system
 import ./advice
+import ./expense { Amount, DueAge, Expense }
 import ./plot
 import ./report
 
 // Finds when to thin and fell a teak plot, for the best long-run value from the land.
 data Options {
   plot_file: cli.File,  // a JSON file with the plot's curves, prices and rules
+  expense: Amount?,     // a family expense that the plot has to pay for
+  at_age: DueAge?,      // the trees' age when that money is needed
+} where (expense is none) == (at_age is none), "--expense and --at-age go together"
+
+Options is cli.Cli {
+  plot_file as "PLOT", expense as "--expense RUPIAH", at_age as "--at-age YEARS"
 }
 
-Options is cli.Cli { plot_file as "PLOT" }
+fn Options.family_expense(self) -> Expense? { Expense { rupiah: try @expense, age: try @at_age } }
 
 fn complain(exit_code: u8, message: Str) -> u8 {
   io.report(exit_code, "teak: {system.unquoted_line(message)}")
@@ -24,7 +31,7 @@ fn main() -> u8 {
   source = io.read(options.plot_file.path()) catch e { return complain(2, "{e}") }
   land = plot.read(source) catch e { return complain(2, "invalid plot: {e}") }
 
-  text = report.full(land, advice.advise(land))
+  text = report.full(land, advice.advise(land), options.family_expense())
   io.with_stdout(add => add(text)) catch e { return complain(3, "the output is incomplete: {e}") }
 
   0

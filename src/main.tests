@@ -110,6 +110,47 @@ test "a plot that loses all of its trees doesn't pay" with scenarios {
   })
 }
 
+// Returns the lines below the expense's heading.
+fn expense_answer(rupiah: Int, age: Int) -> List<Text> {
+  printed = run_command("plot.json --expense {rupiah} --at-age {age}").stdout
+  (_, answer) = printed.cut_text("FAMILY EXPENSE of Rp {rupiah.with_commas()} at age {age}\n")
+  (answer else "").lines().map(line => "{line}")
+}
+
+test "says how to meet a family expense" with scenarios {
+  with_plot(small_plot, () => {
+    expect expense_answer(2_000_000, 8) == [
+      "That year's thinning raises Rp 2,166,178, which covers the expense.",
+      "Keep to the schedule.",
+    ]
+    expect expense_answer(7_000_000, 8) == [
+      "Felling then raises Rp 7,393,088, which covers the expense.",
+      "It costs Rp 656,418, against keeping to the schedule.",
+    ]
+    expect expense_answer(7_000_000, 9) == [
+      "Felling then raises Rp 6,610,570, which is Rp 389,430 short.",
+      "Felling first raises enough at age 10, at a cost of Rp 2,001,042.",
+    ]
+    expect expense_answer(Int.max_value(), 1) == [
+      "Felling then raises no cash.",
+      "No later felling, up to the planned harvest, raises enough.",
+    ]
+    expect expense_answer(17_000_000, 12) == [
+      "The planned harvest at age 12 comes by then, so keep to the schedule.",
+      "It raises Rp 16,529,413, which is Rp 470,587 short.",
+    ]
+  })
+}
+
+test "an expense needs both an amount and an age" with scenarios {
+  with_plot(small_plot, () => {
+    result = run_command(
+      "plot.json {each("--expense 5", "--at-age 5", "--expense 0 --at-age 5", "--expense 5 --at-age 0")}"
+    )
+    expect result.exit_code == 2 and result.stdout == ""
+  })
+}
+
 test "a missing or invalid plot is refused" with scenarios {
   with_plot(small_plot.replace(`"area_ha": 0.1`, `"area_ha": 0`), () => {
     expect run_command("other.json") == refusal(`"other.json": no such file or folder`)

@@ -2,17 +2,19 @@
 import unicode
 import ./advice { Advice, Warning }
 import ./early
+import ./expense { Expense }
 import ./money
 import ./plot { Plot, Tenths }
 import ./schedule { Cut, Schedule }
 
-pub fn full(plot: Plot, advice: Advice) -> Text {
+pub fn full(plot: Plot, advice: Advice, family_expense: Expense?) -> Text {
   var sections: List<Text> = [headline(advice.best)]
   for warning in advice.warnings { sections.push(warning_text(plot, advice.best, warning)) }
   sections.push(schedule_table(advice.best))
   sections.push(log_table(plot, advice.best))
   sections.push(income_table(plot, advice))
   sections.push(early_table(plot, advice.best))
+  if family_expense is some(due) { sections.push(expense_text(plot, advice.best, due)) }
   sections.join("\n")
 }
 
@@ -155,6 +157,40 @@ fn early_table(plot: Plot, best: Schedule) -> Text {
     The cost is how much more it's worth, in that year, to keep to the schedule.
     {unicode.format_table(rows, [unicode.Align.right; 4])}
     """
+}
+
+fn expense_text(plot: Plot, best: Schedule, due: Expense) -> Text {
+  lines: List<Text> = match expense.answer(plot, best, due) {
+    :harvest_is_due(cash) => [
+      "The planned harvest at age {best.harvest.age} comes by then, so keep to the schedule.",
+      "It {raises(cash, due)}.",
+    ]
+    :thinning_covers(cash) => ["That year's thinning {raises(cash, due)}.", "Keep to the schedule."]
+    :felling_covers(harvest) => [
+      "Felling then {raises(harvest.cash, due)}.",
+      "It costs Rp {rounded(harvest.cost)}, against keeping to the schedule.",
+    ]
+    :falls_short(cash, some(later)) => [
+      "Felling then {raises(cash, due)}.",
+      "Felling first raises enough at age {later.age}, at a cost of Rp {rounded(later.cost)}.",
+    ]
+    :falls_short(cash, none) => [
+      "Felling then {raises(cash, due)}.",
+      "No later felling, up to the planned harvest, raises enough.",
+    ]
+  }
+
+  "FAMILY EXPENSE of Rp {due.rupiah.with_commas()} at age {due.age}\n{lines.join("\n")}\n"
+}
+
+fn raises(cash: Int, due: Expense) -> Text {
+  if cash <= 0 {
+    "raises no cash"
+  } else if cash < due.rupiah {
+    "raises Rp {cash.with_commas()}, which is Rp {(due.rupiah - cash).with_commas()} short"
+  } else {
+    "raises Rp {cash.with_commas()}, which covers the expense"
+  }
 }
 
 // The first column has words, and the others have numbers.

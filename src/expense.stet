@@ -1,0 +1,41 @@
+// How the plot can meet a family expense. Income from earlier thinnings is taken to be spent.
+import ./early { EarlyHarvest }
+import ./plot { Plot }
+import ./schedule { Schedule }
+
+// `age` is the trees' age when the money is needed.
+pub data Expense { rupiah: Amount, age: DueAge }
+
+pub type Amount = Int where it > 0, "must be above 0"
+pub type DueAge = Int where it > 0, "must be above 0"
+
+pub type Answer =
+  | harvest_is_due(cash: Int)  // The planned harvest comes by then, so nothing is felled early.
+  | thinning_covers(cash: Int)
+  | felling_covers(EarlyHarvest)
+  | falls_short(cash: Int, first_enough: EarlyHarvest?)
+
+pub fn answer(plot: Plot, best: Schedule, expense: Expense) -> Answer {
+  // The family is never told that too little will do.
+  claim match result {
+    :harvest_is_due(_) => best.harvest.age <= expense.age
+    :thinning_covers(cash) => cash >= expense.rupiah
+    :felling_covers(harvest) => harvest.cash >= expense.rupiah
+    :falls_short(cash, later) => cash < expense.rupiah
+      and if later is some(harvest) { harvest.cash >= expense.rupiah }
+  }
+
+  if expense.age >= best.harvest.age { return :harvest_is_due(best.harvest.net()) }
+  for cut in best.thinnings {
+    if cut.age == expense.age and cut.net() >= expense.rupiah { return :thinning_covers(cut.net()) }
+  }
+
+  felled = early.harvest_at(plot, best, expense.age)
+  if felled.cash >= expense.rupiah { return :felling_covers(felled) }
+  for age in expense.age + 1..=best.harvest.age {
+    later = early.harvest_at(plot, best, age)
+    if later.cash >= expense.rupiah { return :falls_short(felled.cash, later) }
+  }
+
+  :falls_short(felled.cash, none)
+}

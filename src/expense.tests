@@ -1,0 +1,30 @@
+import ./samples { plain }
+import ./schedule { Choice }
+
+// Half of the plain plot is thinned at age 5, and the rest is felled at age 10.
+fn ask(rupiah: Int, age: Int) -> Answer {
+  answer(plain(), schedule.follow(plain(), [Choice { age: 5, steps: 5 }], 10), Expense {
+    rupiah,
+    age,
+  })
+}
+
+const thinning_cash = 50 * 5 * 7_854
+const harvest_cash = 50 * 10 * 31_416
+
+test "the plot isn't felled for an expense that the year's thinning covers" {
+  expect ask(thinning_cash, 5) == :thinning_covers(thinning_cash)
+  expect ask(thinning_cash + 1, 5) is :felling_covers(EarlyHarvest { age: 5, .. })
+  expect ask(1, 6) is :felling_covers(EarlyHarvest { age: 6, .. })
+}
+
+test "an expense that felling can't cover gets the first age that would" {
+  expect ask(2 * thinning_cash, 5) is :felling_covers(_)
+  expect ask(2 * thinning_cash + 1, 5) is :falls_short(3_927_000, some(EarlyHarvest { age: 7, .. }))
+  expect ask(harvest_cash, 5) is :falls_short(_, some(EarlyHarvest { age: 10, .. }))
+  expect ask(harvest_cash + 1, 5) is :falls_short(_, none)
+}
+
+test "an expense at or after the planned harvest needs no early felling" {
+  expect ask(1, each(10, 11, Int.max_value())) == :harvest_is_due(harvest_cash)
+}
