@@ -1,9 +1,13 @@
 // Picks the schedule that gives the land the most value, and says what to be wary of.
-import ./plot { Plot }
+import ./plot { Age, Plot }
 import ./schedule { Schedule }
-import ./search
+import ./search { Proposal, Width }
 
-pub type Warning = limited_by_growth_data | beyond_crowding_data | does_not_pay
+pub type Warning =
+  | limited_by_growth_data
+  | beyond_crowding_data
+  | does_not_pay
+  | search_narrowed(exact_through: Age)
 
 pub data Advice {
   best: Schedule,
@@ -11,7 +15,7 @@ pub data Advice {
   warnings: List<Warning>,
 }
 
-pub fn advise(plot: Plot) -> Advice {
+pub fn advise(plot: Plot, width: Width = search.default_width) -> Advice {
   claim result.best.planted == plot.trees_planted
   claim result.best.max_percent == plot.thinning.max_percent
 
@@ -20,13 +24,13 @@ pub fn advise(plot: Plot) -> Advice {
   claim result.warnings.has(:limited_by_growth_data)
     == every row in plot.growth { row.age <= result.best.harvest.age }
 
-  proposals = search.propose(plot)
+  proposals = search.propose(plot, width)
   proposal = proposals.max_by(proposal => {
     schedule.follow(plot, proposal.choices, proposal.harvest_age).land_value(plot)
   }) else panic("the growth data has at least one year")
 
   best = schedule.follow(plot, proposal.choices, proposal.harvest_age)
-  Advice { unthinned: best_unthinned(plot), warnings: warnings_for(plot, best), best }
+  Advice { unthinned: best_unthinned(plot), warnings: warnings_for(plot, best, proposals), best }
 }
 
 fn best_unthinned(plot: Plot) -> Schedule {
@@ -35,12 +39,16 @@ fn best_unthinned(plot: Plot) -> Schedule {
     else panic("the growth data has at least one year")
 }
 
-fn warnings_for(plot: Plot, best: Schedule) -> List<Warning> {
+fn warnings_for(plot: Plot, best: Schedule, proposals: [Proposal]) -> List<Warning> {
   claim result.has(:limited_by_growth_data) == (best.harvest.age == plot.last_age())
 
   var warnings = List<Warning>()
   if best.harvest.age == plot.last_age() { warnings.push(:limited_by_growth_data) }
   if best.peak_basal_area > plot.last_basal_area() { warnings.push(:beyond_crowding_data) }
   if best.land_value(plot) <= 0.0 { warnings.push(:does_not_pay) }
+  if proposals.first_where(proposal => not proposal.is_exact) is some(first) {
+    warnings.push(:search_narrowed(first.harvest_age - 1))
+  }
+
   warnings
 }

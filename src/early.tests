@@ -23,7 +23,7 @@ test "trees that were thinned before can't be sold again, but that year's thinni
 
 test "felling early is never a gain, and felling on time costs nothing" (small: SmallPlot) {
   plot = small.plot()
-  best = advice.advise(plot).best
+  best = advice.advise(plot, each(2, 1_000_000)).best
   expect harvests(plot, best).all(harvest => harvest.cost > -0.01)
   expect harvest_at(plot, best, best.harvest.age).cost.is_near(0.0, 0.01)
 }

@@ -1,4 +1,4 @@
-// teak PLOT [--expense RUPIAH --at-age YEARS]
+// teak PLOT [--expense RUPIAH --at-age YEARS] [--search-width N]
 //
 // Exits with 2 if the command line or the plot is wrong, and with 3 if the output was lost.
 import cli
@@ -8,12 +8,14 @@ import ./advice
 import ./expense { Amount, DueAge, Expense }
 import ./plot
 import ./report
+import ./search
 
 // Finds when to thin and fell a teak plot, for the best long-run value from the land.
 data Options {
   plot_file: cli.File,  // a JSON file with the plot's curves, prices and rules
-  expense: Amount?,     // a family expense that the plot has to pay for
-  at_age: DueAge?,      // the trees' age when that money is needed
+  expense: Amount?,  // a family expense that the plot has to pay for
+  at_age: DueAge?,  // the trees' age when that money is needed
+  search_width: search.Width = search.default_width,  // how many schedules to grow side by side
 } where (expense is none) == (at_age is none), "--expense and --at-age go together"
 
 Options is cli.Cli {
@@ -31,7 +33,7 @@ fn main() -> u8 {
   source = io.read(options.plot_file.path()) catch e { return complain(2, "{e}") }
   land = plot.read(source) catch e { return complain(2, "invalid plot: {e}") }
 
-  text = report.full(land, advice.advise(land), options.family_expense())
+  text = report.full(land, advice.advise(land, options.search_width), options.family_expense())
   io.with_stdout(add => add(text)) catch e { return complain(3, "the output is incomplete: {e}") }
 
   0

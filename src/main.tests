@@ -110,6 +110,16 @@ test "a plot that loses all of its trees doesn't pay" with scenarios {
   })
 }
 
+// The small plot has 1 + 3 * 3 schedules by age 3, and 13 once it's thinned at age 4.
+test "a search that had to drop schedules says so" with scenarios {
+  with_plot(small_plot, () => {
+    expect run_command("plot.json --search-width 10").stdout.contains(
+      "WARNING: There were too many schedules to compare them all for harvests after age 4."
+    )
+    expect not run_command("plot.json --search-width 58").stdout.contains("WARNING")
+  })
+}
+
 // Returns the lines below the expense's heading.
 fn expense_answer(rupiah: Int, age: Int) -> List<Text> {
   printed = run_command("plot.json --expense {rupiah} --at-age {age}").stdout

@@ -46,6 +46,11 @@ fn warning_text(plot: Plot, best: Schedule, warning: Warning) -> Text {
       This schedule only loses the least.
 
       """
+    :search_narrowed(exact_through) => """
+      WARNING: There were too many schedules to compare them all for harvests after age {exact_through}.
+      A better one may exist. To compare all, tighten the thinning rules or raise --search-width.
+
+      """
   }
 }
 

@@ -8,7 +8,13 @@ import ./plot { Age, Plot, ThinningRules, Trees }
 import ./schedule { Choice }
 import ./stand { Stand }
 
-pub data Proposal { harvest_age: Age, choices: List<Choice> }
+// `is_exact` means that every allowed schedule with this harvest age was compared.
+pub data Proposal { harvest_age: Age, choices: List<Choice>, is_exact: Bool }
+
+// How many schedules may be grown side by side before some are dropped.
+pub type Width = Int where it > 0, "must be above 0"
+
+pub const default_width = 1_000_000
 
 // One way to have treated the stand so far. Its amounts are discounted to the day of planting.
 type Branch {
@@ -18,42 +24,110 @@ type Branch {
   standing: F64 = 0.0,  // from its trees, if they were felled this year
 }
 
-fn Branch.worth(self) -> F64 { @earned + @standing }
+// Of branches that are worth the same, the one with fewer thinnings is less work.
+fn Branch.rank(self) -> (F64, Int) { (@earned + @standing, -@choices.size) }
 
 // Returns a proposal for each age from 1 to the end of the growth data.
-pub fn propose(plot: Plot) -> List<Proposal> {
-  var branches: List<Branch> = [Branch { stand: Stand.plant(plot), choices: Frozen.of([]) }]
+pub fn propose(plot: Plot, width: Width = default_width) -> List<Proposal> {
+  var pool = Pool { room: width }
+  pool.add(plot, Branch { stand: Stand.plant(plot), choices: Frozen.of([]) })
+
   var proposals = List<Proposal>()
   for age in 1..=plot.last_age() {
     var market = Market { discount: money.discount(plot, age) }
-    for edit branch in branches {
+    for edit branch in pool.branches {
       _ = branch.stand.grow(plot)
       branch.standing = market.value_of_cut(plot, branch.stand, branch.stand.standing)
     }
 
-    // Of schedules that are worth the same, the one with fewer thinnings is less work.
-    best = branches.max_by(branch => (branch.worth(), -branch.choices.size))
+    best = pool.branches.max_by(branch => branch.rank())
       else panic("the unthinned stand is always a branch")
-    proposals.push(Proposal { harvest_age: age, choices: best.choices.value })
+    proposals.push(Proposal {
+      harvest_age: age,
+      choices: best.choices.value,
+      is_exact: pool.is_complete(),
+    })
 
-    if age < plot.last_age() { branches = with_thinnings(plot, branches, edit market) }
+    if age < plot.last_age() { pool.add_thinnings(plot, edit market) }
   }
 
   proposals
 }
 
-// Returns the branches as they are, and also after each thinning that's allowed this year.
-fn with_thinnings(plot: Plot, take branches: List<Branch>, edit market: Market) -> List<Branch> {
-  var next = List<Branch>()
+// The branches that are still being compared. Two stands are alike if they fall in the same cell,
+// whose width is a fraction of their count and their basal area, and is 0 until the pool first
+// fills.
+type Pool { branches: List<Branch> = [], room: Int, cell_width: F64 = 0.0 }
+
+const narrowest_cell = 0.001
+const widest_cell = 100.0  // All stands fall in one cell of this width.
+
+fn Pool.is_complete(self) -> Bool { @cell_width == 0.0 }
+
+// Keeps each branch as it is, and also after each thinning that's allowed this year.
+fn Pool.add_thinnings(edit self, plot: Plot, edit market: Market) {
+  branches = replace(edit @branches, [])
   for branch in take branches {
     if branch.years_until_thinning(plot.thinning) == 0 {
-      branch.each_thinning(plot, edit market, thinned => next.push(thinned))
+      branch.each_thinning(plot, edit market, thinned => @add(plot, thinned))
     }
 
-    next.push(branch)
+    @add(plot, branch)
+  }
+}
+
+fn Pool.add(edit self, plot: Plot, take branch: Branch) {
+  @branches.push(branch)
+  if @branches.size > @room { @make_room(plot) }
+}
+
+fn Pool.make_room(edit self, plot: Plot) {
+  if @is_complete() {
+    // The answer can't be exact any more, and a far smaller pool comes almost as close to it.
+    @room /= 10
+    @cell_width = narrowest_cell
   }
 
-  next
+  @keep_best_in_each_cell(plot)
+  while @branches.size > @room / 2 and @cell_width < widest_cell {
+    @cell_width *= 1.25
+    @keep_best_in_each_cell(plot)
+  }
+
+  // Branches with different thinnings left never share a cell, so a tiny pool has to grow.
+  @room = max(@room, 2 * @branches.size)
+}
+
+fn Pool.keep_best_in_each_cell(edit self, plot: Plot) {
+  var places = Map<Cell, Size>()
+  branches = replace(edit @branches, [])
+  for branch in take branches {
+    place = places.get_or_insert(branch.cell(plot, @cell_width), @branches.size)
+    if place == @branches.size {
+      @branches.push(branch)
+    } else if branch.rank() > @branches[place].rank() {
+      @branches[place] = branch
+    }
+  }
+}
+
+// The unthinned stand has a cell to itself, so that no proposal is ever worse than not thinning.
+data Cell { trees: Int, size: Int, wait: Int, thinnings_left: Int, is_thinned: Bool }
+
+fn Branch.cell(self, plot: Plot, width: F64) -> Cell {
+  rules = plot.thinning
+  time_for = (plot.last_age() - @stand.age).ceil_div(rules.min_years_apart)
+  Cell {
+    trees: band(F64(@stand.standing), width),
+    size: band(@stand.diameter_cm * @stand.diameter_cm, width),
+    wait: max(@years_until_thinning(rules) else 0, 1),  // This year's chance is already past.
+    thinnings_left: min(rules.max_count - @choices.size, time_for),
+    is_thinned: not @choices.is_empty(),
+  }
+}
+
+fn band(amount: F64, width: F64) -> Int {
+  ((1.0 + amount).ln() / width).to_int() else panic("a stand's size is finite")
 }
 
 // Returns none if the branch has used up its thinnings.

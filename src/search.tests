@@ -18,10 +18,11 @@ fn allowed(rules: ThinningRules, age: Int, harvest_age: Int, count: Int) -> List
   all_ways
 }
 
-// Returns the most thinnings that any proposal has.
-fn expect_unbeaten(plot: Plot) -> Int {
+// An exact proposal has to match every allowed schedule, and any other the unthinned one. Returns
+// the most thinnings that any proposal has.
+fn expect_unbeaten(plot: Plot, width: Width = default_width) -> Int {
   rules = plot.thinning
-  proposals = propose(plot)
+  proposals = propose(plot, width)
   expect proposals.map(proposal => proposal.harvest_age)
     == List.filled_by(plot.last_age(), i => i + 1)
   for proposal in proposals {
@@ -30,7 +31,9 @@ fn expect_unbeaten(plot: Plot) -> Int {
     expect ways.has(proposal.choices)
 
     value = schedule.follow(plot, proposal.choices, age).present_value(plot)
-    for way in ways {
+    if width == default_width { expect proposal.is_exact }
+    rivals: List<List<Choice>> = if proposal.is_exact { ways } else { [[]] }
+    for way in rivals {
       expect schedule.follow(plot, way, age).present_value(plot) <= value + 1e-6
     }
   }
@@ -40,6 +43,13 @@ fn expect_unbeaten(plot: Plot) -> Int {
 
 test "no allowed schedule beats the proposal for its harvest age" (small: SmallPlot) {
   _ = expect_unbeaten(small.plot())
+}
+
+test "a narrow search keeps to the rules, and is unbeaten where it says it's exact" (
+  small: SmallPlot,
+  width: u8,
+) {
+  _ = expect_unbeaten(small.plot(), 1 + Int(width) % 40)
 }
 
 test "a crowded plot is thinned as often as it may be" {

@@ -11,3 +11,10 @@ code=0
 "$PROGRAM" missing.json 2> err || code=$?
 test "$code" = 2
 grep -qF 'no such file or folder' err
+
+# A search with a hundredth of the usual width comes within 1% of the exact land value.
+land_value() { sed -n 's/^Land value, replanting forever *//p' "$1" | tr -d ,; }
+"$PROGRAM" "$example" --search-width 10000 > narrow
+grep -qF 'too many schedules' narrow
+test "$(land_value narrow)" -le "$(land_value out)"
+test "$(($(land_value narrow) * 100))" -ge "$(($(land_value out) * 99))"
