@@ -1,0 +1,32 @@
+#!/usr/bin/env python3
+"""Runs a plot whose sizes and prices are all at the top of their ranges, with the loosest rules."""
+import json
+import os
+import pathlib
+import re
+import subprocess
+
+plot = {
+    "area_ha": 10_000,
+    "trees_planted": 1_000_000,
+    "discount_percent": 0.01,
+    "growth": [{"age": 200, "diameter_cm": 300, "height_m": 60}],
+    "crowding": [{"basal_area_m2_per_ha": 10_000, "growth_percent": 100, "loss_percent": 0}],
+    "taper": [{"height_percent": height, "diameter_percent": 200} for height in [0, 100]],
+    "prices": [
+        {"name": "any", "min_diameter_cm": 0, "lengths_m": [0.1, 60], "rupiah_per_m3": 10**9}
+    ],
+    "costs": {"planting": 10**12, "upkeep_per_year": 10**12, "per_cut": 10**12, "per_tree_cut": 10**9},
+    "thinning": {"max_percent": 99, "step_percent": 1, "max_count": 200},
+}
+pathlib.Path("plot.json").write_text(json.dumps(plot))
+options = ["--search-width", "10000", "--expense", str(2**63 - 1), "--at-age", "1"]
+printed = subprocess.check_output([os.environ["PROGRAM"], "plot.json", *options], text=True)
+
+# Nothing crowds these trees and money is nearly free, so all of them should grow to the end.
+assert printed.startswith("Don't thin. Fell at age 200.\n"), printed
+assert "limited by the growth data" in printed, printed
+assert "0 thinned + 0 lost + 1,000,000 felled = 1,000,000 planted" in printed, printed
+
+# Each trunk is a cylinder that's 6 m thick and 60 m long.
+assert re.search(r"Sales from one planting +1,696,460,03", printed), printed
