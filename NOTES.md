@@ -17,3 +17,25 @@
 5. No allowed schedule gives the land more value than the advised one, unless the report says that
    it couldn't compare them all.
 6. Felling early is never shown as a gain.
+
+## Other rules that a user would notice
+- Ages are whole years. A year's growth and losses follow from the basal area that it starts with,
+  and any cut comes at its end. Planting is paid at age 0, and upkeep at the end of each year.
+- Crowding slows diameter but not height, and growth that's lost is never made up.
+- Before the growth curve's first row, a tree grows evenly from nothing. Beyond either end of the
+  crowding curve, the nearest row holds.
+- Only whole trees are lost. The fraction carries over, so the total is rounded to the nearest tree.
+- A thinning is rounded down to whole trees, and one of no trees isn't made. The allowed share itself
+  is always tried, even if it isn't a whole number of steps.
+- `per_cut` is paid at the harvest even if no tree is left, since the plot still has to be cleared.
+- Diameters are measured to the nearest mm, logs start at every 10 cm, and each log's price is rounded
+  to a rupiah. A log may be sold in any class whose least diameter it meets.
+- Of schedules that are worth the same, the earliest harvest wins, and then the fewest thinnings.
+  Values are compared to about 15 digits, so years that are discounted by more than that all tie.
+- The land is replanted at once and forever, even where that loses money. The report then warns.
+- The table of early harvests leaves out the ages at which felling would raise no cash.
+- An expense is met by that year's planned thinning if that's enough, and otherwise by felling the
+  whole plot. Earlier income is taken to be spent, and no extra thinning is offered.
+- A plot file with an unknown name is refused. So is one beyond 200 years, 300 cm, 60 m, a million
+  trees, 10,000 ha, Rp 1 billion for a m3 or a tree, or Rp 1 trillion for any other cost. The discount
+  rate is 0.01% to 100%, and the allowed share is a whole percent up to 99.
