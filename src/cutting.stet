@@ -59,6 +59,7 @@ fn best_values(offers: [List<Log>]) -> List<Int> {
 
   var best = List.filled(offers.size + 1, 0)
   for at in reverse 0..offers.size {
+    // The table is filled from the top down, and is final above this slice.
     invariant is_unbeaten(best, offers, at)
 
     var most = best[at + 1]

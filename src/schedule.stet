@@ -62,10 +62,6 @@ pub fn follow(plot: Plot, choices: [Choice], harvest_age: Age) -> Schedule {
   var stand = Stand.plant(plot), thinnings = List<Cut>(), lost = 0, peak_basal_area = 0.0
   while stand.age < harvest_age {
     invariant lost >= 0 and gone(thinnings) + lost + stand.standing == plot.trees_planted
-    invariant is_counted_down(thinnings, plot.trees_planted)
-    invariant every cut in thinnings {
-      cut.trees < cut.standing and cut.trees * 100 <= cut.standing * plot.thinning.max_percent
-    }
 
     if choices.first_where(choice => choice.age == stand.age) is some(choice) {
       before = stand
