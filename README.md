@@ -63,8 +63,8 @@ of the usual width comes within 1% of the best land value, but that's no guarant
   when it's at the end.
 - Of the logs that a trunk could give, no choice sells for more than the one made, and no wood is
   sold twice. Measuring and pricing those logs is only tested.
-- The cash that's said to cover an expense is at least that expense. Working out the cash is only
-  tested.
+- A thinning or an early felling is offered for an expense only if its cash is enough. Working out
+  that cash is only tested.
 
 **Only tested:**
 - That the schedule is the best one, and keeps to the rules on the number and timing of thinnings. It's

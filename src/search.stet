@@ -3,6 +3,9 @@
 // It grows all the allowed schedules side by side, a year at a time, so those that begin alike
 // share that work. Planting and upkeep are left out, as they're the same for all with one harvest
 // age.
+//
+// Loose rules allow more schedules than could ever be grown. Once there are too many, it keeps only
+// the best of those whose stands are nearly alike, and no longer calls its proposals exact.
 import ./money
 import ./plot { Age, Plot, ThinningRules, Trees }
 import ./schedule { Choice }
@@ -20,12 +23,12 @@ pub const default_width = 1_000_000
 type Branch {
   stand: Stand,
   choices: Frozen<List<Choice>>,
-  earned: F64 = 0.0,    // from its thinnings
-  standing: F64 = 0.0,  // from its trees, if they were felled this year
+  earned: F64 = 0.0,     // from its thinnings
+  if_felled: F64 = 0.0,  // from the trees that are left, this year
 }
 
 // Of branches that are worth the same, the one with fewer thinnings is less work.
-fn Branch.rank(self) -> (F64, Int) { (@earned + @standing, -@choices.size) }
+fn Branch.rank(self) -> (F64, Int) { (@earned + @if_felled, -@choices.size) }
 
 // Returns a proposal for each age from 1 to the end of the growth data.
 pub fn propose(plot: Plot, width: Width = default_width) -> List<Proposal> {
@@ -37,7 +40,7 @@ pub fn propose(plot: Plot, width: Width = default_width) -> List<Proposal> {
     var market = Market { discount: money.discount(plot, age) }
     for edit branch in pool.branches {
       _ = branch.stand.grow(plot)
-      branch.standing = market.value_of_cut(plot, branch.stand, branch.stand.standing)
+      branch.if_felled = market.value_of_cut(plot, branch.stand, branch.stand.standing)
     }
 
     best = pool.branches.max_by(branch => branch.rank())
@@ -155,7 +158,7 @@ fn Branch.each_thinning(self, plot: Plot, edit market: Market, visit: fn(take Br
     visit(Branch {
       choices: Frozen.of(copy @choices.value + [Choice { age: stand.age, steps }]),
       earned: @earned + market.value_of_cut(plot, stand, cut),
-      standing: market.value_of_cut(plot, stand, stand.standing),
+      if_felled: market.value_of_cut(plot, stand, stand.standing),
       stand,
     })
   }
