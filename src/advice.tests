@@ -28,6 +28,17 @@ test "a stand that outgrows the crowding data is flagged" {
   expect advise(plot).warnings == [:beyond_crowding_data]
 }
 
+// The last year before the harvest at 13 begins with 100 trees of 24 cm, which cover 4.5239 m2.
+test "the crowding warning begins as soon as the stand is past the data" {
+  unthinned = Plot { ..roomy(25.0), thinning: ThinningRules { max_percent: 0 } }
+  peak = advise(unthinned).best.peak_basal_area
+  expect peak.is_near(4.5239, 1e-4)
+
+  (data_end, is_flagged) = each((peak - 1e-9, true), (peak, false), (peak + 1e-9, false))
+  plot = Plot { ..unthinned, crowding: [crowding(1.0, 100.0, 0.0), crowding(data_end, 100.0, 0.0)] }
+  expect advise(plot).warnings.has(:beyond_crowding_data) == is_flagged
+}
+
 test "a plot that loses money is flagged" {
   plot = Plot { ..roomy(25.0), costs: Costs { planting: 1_000_000_000 } }
   expect advise(plot).warnings.has(:does_not_pay)

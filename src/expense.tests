@@ -28,3 +28,11 @@ test "an expense that felling can't cover gets the first age that would" {
 test "an expense at or after the planned harvest needs no early felling" {
   expect ask(1, each(10, 11, Int.max_value())) == :harvest_is_due(harvest_cash)
 }
+
+test "each of several thinnings meets an expense in its own year, and in no other" {
+  best = schedule.follow(plain(), [5, 10, 15].map(age => Choice { age, steps: 5 }), 20)
+  (age, rupiah) = each((5, 50 * 5 * 7_854), (10, 25 * 10 * 31_416), (15, 12 * 15 * 70_686))
+  expect answer(plain(), best, Expense { rupiah, age }) == :thinning_covers(rupiah)
+  expect answer(plain(), best, Expense { rupiah: rupiah + 1, age }) is :felling_covers(_)
+  expect answer(plain(), best, Expense { rupiah: 1, age: age + each(-1, 1) }) is :felling_covers(_)
+}

@@ -42,3 +42,36 @@ test "a curve that is out of order or runs backward is refused" {
 test "a misspelled cost is refused, and not taken as zero" {
   expect complaint("upkeep_per_year", "upkeep").contains("isn't allowed here")
 }
+
+const only_required_fields = """
+  \{
+    "area_ha": 1,
+    "trees_planted": 100,
+    "discount_percent": 10,
+    "growth": [\{ "age": 20, "diameter_cm": 40, "height_m": 20 }],
+    "crowding": [\{ "basal_area_m2_per_ha": 20, "growth_percent": 100, "loss_percent": 1 }],
+    "taper": [
+      \{ "height_percent": 0, "diameter_percent": 100 },
+      \{ "height_percent": 50, "diameter_percent": 80 }
+    ],
+    "prices": [\{ "name": "A1", "min_diameter_cm": 10, "lengths_m": [2], "rupiah_per_m3": 1000 }],
+    "thinning": \{ "max_percent": 30 }
+  }
+  """
+
+test "a field that's left out has the value that the README gives" {
+  bare = read(only_required_fields)
+  expect bare.stump_m == 0.0
+  expect bare.costs == Costs { planting: 0, upkeep_per_year: 0, per_cut: 0, per_tree_cut: 0 }
+  expect bare.thinning == ThinningRules {
+    max_percent: 30,
+    step_percent: 10,
+    max_count: 3,
+    first_age: 1,
+    min_years_apart: 1,
+  }
+}
+
+test "the allowed share can't be left out" {
+  expect complaint(`"max_percent": 40,`, "") == `"thinning.max_percent": is needed`
+}

@@ -35,3 +35,9 @@ test "a thinning of less than one tree isn't made, or paid for" {
   plot = Plot { ..plain(), trees_planted: 1 }
   expect follow(plot, [Choice { age: 3, steps: 99 }], 6).thinnings == []
 }
+
+// Age 9 begins with 100 trees of 18 cm. The 20 cm ones are thinned before they grow any further.
+test "the peak basal area can come before a thinning" {
+  schedule = follow(plain(), [Choice { age: 10, steps: 5 }], 12)
+  expect schedule.peak_basal_area.is_near(2.5447, 1e-4)
+}
