@@ -32,6 +32,7 @@
   to a rupiah. A log may be sold in any class whose least diameter it meets.
 - Of schedules that are worth the same, the earliest harvest wins, and then the fewest thinnings.
   Values are compared to about 15 digits, so years that are discounted by more than that all tie.
+  Even so, the harvest is never advised later than an age at which felling would be a gain.
 - The land is replanted at once and forever, even where that loses money. The report then warns.
 - The table of early harvests leaves out the ages at which felling would raise no cash.
 - An expense is met by that year's planned thinning if that's enough, and otherwise by felling the

@@ -65,12 +65,13 @@ of the usual width comes within 1% of the best land value, but that's no guarant
   sold twice. Measuring and pricing those logs is only tested.
 - A thinning or an early felling is offered for an expense only if its cash is enough. Working out
   that cash is only tested.
+- The cost of felling at any age before the advised harvest is never negative.
 
 **Only tested:**
 - That the schedule is the best one, and keeps to the rules on the number and timing of thinnings. It's
   compared with trying every schedule on small generated plots, and with a separate model in
   test/model.py.
-- Growth, losses, income and the cost of felling early, and that felling early is never a gain.
+- Growth, losses, income and the cost of felling early.
 - The other warnings, and that the report prints these numbers and flags faithfully.
 
 **Checked at run time:** the ranges and order of the numbers in the plot file, and that no sum

@@ -1,4 +1,5 @@
 // Picks the schedule that gives the land the most value, and says what to be wary of.
+import ./early
 import ./plot { Age, Plot }
 import ./schedule { Schedule }
 import ./search { Proposal, Width }
@@ -24,13 +25,33 @@ pub fn advise(plot: Plot, width: Width = search.default_width) -> Advice {
   claim result.warnings.has(:limited_by_growth_data)
     == every row in plot.growth { row.age <= result.best.harvest.age }
 
+  // A family never does better by felling ahead of the advice.
+  claim every age in 1..result.best.harvest.age {
+    not (early.harvest_at(plot, result.best, age).cost < 0.0)
+  }
+
   proposals = search.propose(plot, width)
   proposal = proposals.max_by(proposal => {
     schedule.follow(plot, proposal.choices, proposal.harvest_age).land_value(plot)
   }) else panic("the growth data has at least one year")
 
-  best = schedule.follow(plot, proposal.choices, proposal.harvest_age)
+  best = without_early_gain(plot, schedule.follow(plot, proposal.choices, proposal.harvest_age))
   Advice { unthinned: best_unthinned(plot), warnings: warnings_for(plot, best, proposals), best }
+}
+
+// Under a steep discount, the land values of late harvests differ only by rounding, which can favor
+// one that's too late. The cost of felling early is in rupiah of its own year, so it still tells.
+fn without_early_gain(plot: Plot, take proposed: Schedule) -> Schedule {
+  var best = proposed
+  for age in reverse 1..best.harvest.age {
+    invariant every later in age..best.harvest.age {
+      not (early.harvest_at(plot, best, later).cost < 0.0)
+    }
+
+    if early.harvest_at(plot, best, age).cost < 0.0 { best = best.felled_at(plot, age) }
+  }
+
+  best
 }
 
 fn best_unthinned(plot: Plot) -> Schedule {
