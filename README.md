@@ -63,8 +63,10 @@ of the usual width comes within 1% of the best land value, but that's no guarant
   when it's at the end.
 - Of the logs that a trunk could give, no choice sells for more than the one made, and no wood is
   sold twice. Measuring and pricing those logs is only tested.
-- A thinning or an early felling is offered for an expense only if its cash is enough. Working out
-  that cash is only tested.
+- An expense before the harvest is met by that same year's thinning if its cash is enough, and
+  otherwise by felling in that year if that's enough. If neither is, the answer names the first later
+  age, up to the planned harvest, at which felling is enough, and names none only if there is none.
+  Working out the cash is only tested.
 - The cost of felling at any age before the advised harvest is never negative.
 
 **Only tested:**

@@ -8,6 +8,7 @@ pub data EarlyHarvest { age: Age, cash: Int, cost: F64 }
 
 pub fn harvest_at(plot: Plot, best: Schedule, age: Age) -> EarlyHarvest {
   require 1 <= age <= best.harvest.age
+  claim result.age == age and result.cash == best.felled_at(plot, age).harvest.net()
 
   // Either way the land is then replanted on the best schedule, which felling early brings forward.
   land_value = best.land_value(plot)
@@ -17,7 +18,10 @@ pub fn harvest_at(plot: Plot, best: Schedule, age: Age) -> EarlyHarvest {
   EarlyHarvest { age, cash, cost: if_kept - if_felled }
 }
 
-// Returns one for each age before the best harvest, in order.
 pub fn harvests(plot: Plot, best: Schedule) -> List<EarlyHarvest> {
+  // There's one for each age before the best harvest, in order.
+  claim result.size == best.harvest.age - 1
+  claim every i, harvest in result { identical(harvest, harvest_at(plot, best, i + 1)) }
+
   List.filled_by(best.harvest.age - 1, i => harvest_at(plot, best, i + 1))
 }

@@ -25,6 +25,42 @@ pub fn answer(plot: Plot, best: Schedule, expense: Expense) -> Answer {
       and if later is some(harvest) { harvest.cash >= expense.rupiah }
   }
 
+  // Each answer is given just when no gentler one would do, at the age when the money is needed.
+  claim (result is :harvest_is_due(_)) == (best.harvest.age <= expense.age)
+  claim if result is :harvest_is_due(cash) { cash == best.harvest.net() }
+  claim if result is :thinning_covers(cash) {
+    any cut in best.thinnings { cut.age == expense.age and cut.net() == cash }
+  }
+
+  claim if result is :felling_covers(_) | :falls_short(_, _) {
+    every cut in best.thinnings {
+      if cut.age == expense.age { cut.net() < expense.rupiah }
+    }
+  }
+
+  claim if result is :felling_covers(harvest) {
+    harvest.age == expense.age and identical(harvest, early.harvest_at(plot, best, expense.age))
+  }
+
+  claim if result is :falls_short(cash, _) {
+    cash == early.harvest_at(plot, best, expense.age).cash
+  }
+
+  // A family that falls short is given the first age that raises enough, if there is one.
+  claim if result is :falls_short(_, some(first)) {
+    expense.age < first.age <= best.harvest.age
+      and identical(first, early.harvest_at(plot, best, first.age))
+      and every age in expense.age..first.age {
+        early.harvest_at(plot, best, age).cash < expense.rupiah
+      }
+  }
+
+  claim if result is :falls_short(_, none) {
+    every age in expense.age..=best.harvest.age {
+      early.harvest_at(plot, best, age).cash < expense.rupiah
+    }
+  }
+
   if expense.age >= best.harvest.age { return :harvest_is_due(best.harvest.net()) }
   for cut in best.thinnings {
     if cut.age == expense.age and cut.net() >= expense.rupiah { return :thinning_covers(cut.net()) }

@@ -106,6 +106,7 @@ fn record_cut(plot: Plot, stand: Stand, lost: Trees, trees: Trees) -> Cut {
 // The same schedule, cut short by a harvest at this age.
 pub fn Schedule.felled_at(self, plot: Plot, age: Age) -> Schedule {
   require age <= @harvest.age
+  claim result.harvest.age == age
 
   follow(plot, @choices, age)
 }
