@@ -59,6 +59,8 @@ of the usual width comes within 1% of the best land value, but that's no guarant
 **Proved,** for every plot:
 - The trees thinned, lost and finally felled add up exactly to the number planted.
 - No thinning removes more than the allowed share of the trees then standing, or clears the plot.
+- The advised thinnings come in order and before the harvest, and keep to `max_count`, `first_age`
+  and `min_years_apart`, however narrow the search.
 - The harvest is never past the end of the growth data, and is flagged as limited by that data exactly
   when it's at the end.
 - Of the logs that a trunk could give, no choice sells for more than the one made, and no wood is
@@ -70,9 +72,8 @@ of the usual width comes within 1% of the best land value, but that's no guarant
 - The cost of felling at any age before the advised harvest is never negative.
 
 **Only tested:**
-- That the schedule is the best one, and keeps to the rules on the number and timing of thinnings. It's
-  compared with trying every schedule on small generated plots, and with a separate model in
-  test/model.py.
+- That the schedule is the best one. It's compared with trying every schedule on small generated
+  plots, and with a separate model in test/model.py.
 - Growth, losses, income and the cost of felling early.
 - The other warnings, and that the report prints these numbers and flags faithfully.
 

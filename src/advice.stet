@@ -20,6 +20,10 @@ pub fn advise(plot: Plot, width: Width = search.default_width) -> Advice {
   claim result.best.planted == plot.trees_planted
   claim result.best.max_percent == plot.thinning.max_percent
 
+  // However narrow the search, the advised thinnings keep to the adviser's rules.
+  claim result.best.keeps_to(plot.thinning)
+  claim result.unthinned.thinnings.is_empty()
+
   // The harvest is never past the growth data, and it's flagged just when no later age has data.
   claim any row in plot.growth { result.best.harvest.age <= row.age }
   claim result.warnings.has(:limited_by_growth_data)
@@ -35,14 +39,19 @@ pub fn advise(plot: Plot, width: Width = search.default_width) -> Advice {
     schedule.follow(plot, proposal.choices, proposal.harvest_age).land_value(plot)
   }) else panic("the growth data has at least one year")
 
-  best = without_early_gain(plot, schedule.follow(plot, proposal.choices, proposal.harvest_age))
+  best = without_early_gain(plot, proposal)
   Advice { unthinned: best_unthinned(plot), warnings: warnings_for(plot, best, proposals), best }
 }
 
 // Under a steep discount, the land values of late harvests differ only by rounding, which can favor
 // one that's too late. The cost of felling early is in rupiah of its own year, so it still tells.
-fn without_early_gain(plot: Plot, take proposed: Schedule) -> Schedule {
-  var best = proposed
+fn without_early_gain(plot: Plot, proposal: Proposal) -> Schedule {
+  claim result.planted == plot.trees_planted and result.max_percent == plot.thinning.max_percent
+  claim result.harvest.age <= plot.last_age()
+  claim if schedule.are_allowed(proposal.choices, plot.thinning) { result.keeps_to(plot.thinning) }
+  claim every age in 1..result.harvest.age { not (early.harvest_at(plot, result, age).cost < 0.0) }
+
+  var best = schedule.follow(plot, proposal.choices, proposal.harvest_age)
   for age in reverse 1..best.harvest.age {
     invariant every later in age..best.harvest.age {
       not (early.harvest_at(plot, best, later).cost < 0.0)

@@ -2,12 +2,20 @@
 // from a Schedule, and only `follow` can make one, so the rules here hold whatever the search
 // proposes.
 import ./money
-import ./plot { Age, Plot, Share, Trees }
+import ./plot { Age, Plot, Share, ThinningRules, Trees }
 import ./stand { Stand }
 import ./trunk { Timber, Trunk }
 
 // A thinning to make at this age, by this many of the rules' steps.
 pub data Choice { age: Age, steps: Share }
+
+// Whether the choices keep to the rules on how often and how soon a plot may be thinned.
+pub spec fn are_allowed(choices: [Choice], rules: ThinningRules) -> Bool {
+  choices.size <= rules.max_count and every i, choice in choices {
+    choice.age >= rules.first_age
+      and every earlier in choices[..i] { earlier.age + rules.min_years_apart <= choice.age }
+  }
+}
 
 // A thinning or the harvest.
 pub data Cut {
@@ -26,7 +34,7 @@ pub fn Cut.net(self) -> Int { @sales() - @costs }
 pub type Schedule {
   pub readonly planted: Trees,
   pub readonly max_percent: Share,
-  choices: List<Choice>,
+  pub readonly choices: List<Choice>,
   pub readonly thinnings: List<Cut>,
   pub readonly harvest: Cut,
   pub readonly peak_basal_area: F64,  // the most that any year began with, in m2 per ha
@@ -46,22 +54,47 @@ pub type Schedule {
   claim every cut in @thinnings { cut.trees < cut.standing }
   claim @harvest.trees == @harvest.standing
 
+  // The thinnings come in order, and before the harvest.
+  claim every i in 1..@thinnings.size { @thinnings[i - 1].age < @thinnings[i].age }
+  claim every cut in @thinnings { cut.age < @harvest.age }
+
 spec fn is_counted_down(cuts: [Cut], planted: Int) -> Bool {
   every i, cut in cuts { cut.standing == planted - gone(cuts[..i]) - cut.lost }
 }
 
 spec fn gone(cuts: [Cut]) -> Int { cuts.sum(cut => cut.trees) + cuts.sum(cut => cut.lost) }
 
+// Whether the thinnings are few enough, late enough and far enough apart.
+pub spec fn Schedule.keeps_to(self, rules: ThinningRules) -> Bool {
+  @thinnings.size <= rules.max_count
+    and (every cut in @thinnings { cut.age >= rules.first_age })
+    and every i in 1..@thinnings.size {
+      @thinnings[i].age - @thinnings[i - 1].age >= rules.min_years_apart
+    }
+}
+
 // Grows a planting, makes the chosen thinnings that come before `harvest_age`, and fells the rest.
 // A thinning that comes to less than one tree isn't made.
 pub fn follow(plot: Plot, choices: [Choice], harvest_age: Age) -> Schedule {
   require 1 <= harvest_age <= plot.last_age()
   claim result.planted == plot.trees_planted and result.max_percent == plot.thinning.max_percent
-  claim result.harvest.age == harvest_age
+  claim result.harvest.age == harvest_age and result.choices == choices
+  claim result.thinnings.size <= choices.size
+  claim every cut in result.thinnings {
+    any choice in choices { choice.age == cut.age }
+  }
+
+  claim if are_allowed(choices, plot.thinning) { result.keeps_to(plot.thinning) }
 
   var stand = Stand.plant(plot), thinnings = List<Cut>(), lost = 0, peak_basal_area = 0.0
   while stand.age < harvest_age {
     invariant lost >= 0 and gone(thinnings) + lost + stand.standing == plot.trees_planted
+    invariant thinnings.size <= choices.count(choice => choice.age < stand.age)
+    invariant every cut in thinnings { cut.age < stand.age }
+    invariant every i in 1..thinnings.size { thinnings[i - 1].age < thinnings[i].age }
+    invariant every cut in thinnings {
+      any choice in choices { choice.age == cut.age }
+    }
 
     if choices.first_where(choice => choice.age == stand.age) is some(choice) {
       before = stand
@@ -106,7 +139,8 @@ fn record_cut(plot: Plot, stand: Stand, lost: Trees, trees: Trees) -> Cut {
 // The same schedule, cut short by a harvest at this age.
 pub fn Schedule.felled_at(self, plot: Plot, age: Age) -> Schedule {
   require age <= @harvest.age
-  claim result.harvest.age == age
+  claim result.harvest.age == age and result.choices == @choices
+  claim if are_allowed(@choices, plot.thinning) { result.keeps_to(plot.thinning) }
 
   follow(plot, @choices, age)
 }

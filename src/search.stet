@@ -8,7 +8,7 @@
 // the best of those whose stands are nearly alike, and no longer calls its proposals exact.
 import ./money
 import ./plot { Age, Plot, ThinningRules, Trees }
-import ./schedule { Choice }
+import ./schedule { Choice, are_allowed }
 import ./stand { Stand }
 
 // `is_exact` means that every allowed schedule with this harvest age was compared.
@@ -27,18 +27,32 @@ type Branch {
   if_felled: F64 = 0.0,  // from the trees that are left, this year
 }
 
+spec fn all_allowed(branches: [Branch], rules: ThinningRules) -> Bool {
+  every branch in branches { are_allowed(branch.choices.value, rules) }
+}
+
 // Of branches that are worth the same, the one with fewer thinnings is less work.
 fn Branch.rank(self) -> (F64, Int) { (@earned + @if_felled, -@choices.size) }
 
 // Returns a proposal for each age from 1 to the end of the growth data.
 pub fn propose(plot: Plot, width: Width = default_width) -> List<Proposal> {
+  claim result.size == plot.last_age()
+  claim every i, proposal in result { proposal.harvest_age == i + 1 }
+  claim every proposal in result { are_allowed(proposal.choices, plot.thinning) }
+
   var pool = Pool { room: width }
   pool.add(plot, Branch { stand: Stand.plant(plot), choices: Frozen.of([]) })
 
   var proposals = List<Proposal>()
   for age in 1..=plot.last_age() {
+    invariant all_allowed(pool.branches, plot.thinning)
+    invariant proposals.size == age - 1
+    invariant every proposal in proposals { are_allowed(proposal.choices, plot.thinning) }
+
     var market = Market { discount: money.discount(plot, age) }
     for edit branch in pool.branches {
+      invariant all_allowed(pool.branches, plot.thinning)
+
       _ = branch.stand.grow(plot)
       branch.if_felled = market.value_of_cut(plot, branch.stand, branch.stand.standing)
     }
@@ -69,10 +83,20 @@ fn Pool.is_complete(self) -> Bool { @cell_width == 0.0 }
 
 // Keeps each branch as it is, and also after each thinning that's allowed this year.
 fn Pool.add_thinnings(edit self, plot: Plot, edit market: Market) {
+  proved require all_allowed(@branches, plot.thinning)
+  claim all_allowed(@branches, plot.thinning)
+
   branches = replace(edit @branches, [])
   for branch in take branches {
+    invariant all_allowed(@branches, plot.thinning)
+
     if branch.years_until_thinning(plot.thinning) == 0 {
-      branch.each_thinning(plot, edit market, thinned => @add(plot, thinned))
+      branch.each_thinning(plot, edit market, thinned => {
+        invariant all_allowed(@branches, plot.thinning)
+
+        prove are_allowed(thinned.choices.value, plot.thinning)
+        @add(plot, thinned)
+      })
     }
 
     @add(plot, branch)
@@ -80,11 +104,18 @@ fn Pool.add_thinnings(edit self, plot: Plot, edit market: Market) {
 }
 
 fn Pool.add(edit self, plot: Plot, take branch: Branch) {
+  claim if all_allowed(old @branches, plot.thinning)
+      and are_allowed(branch.choices.value, plot.thinning) {
+    all_allowed(@branches, plot.thinning)
+  }
+
   @branches.push(branch)
   if @branches.size > @room { @make_room(plot) }
 }
 
 fn Pool.make_room(edit self, plot: Plot) {
+  claim if all_allowed(old @branches, plot.thinning) { all_allowed(@branches, plot.thinning) }
+
   if @is_complete() {
     // The answer can't be exact any more, and a far smaller pool comes almost as close to it.
     @room /= 10
@@ -102,6 +133,8 @@ fn Pool.make_room(edit self, plot: Plot) {
 }
 
 fn Pool.keep_best_in_each_cell(edit self, plot: Plot) {
+  claim if all_allowed(old @branches, plot.thinning) { all_allowed(@branches, plot.thinning) }
+
   var places = Map<Cell, Size>()
   branches = replace(edit @branches, [])
   for branch in take branches {
