@@ -63,8 +63,10 @@ of the usual width comes within 1% of the best land value, but that's no guarant
   and `min_years_apart`, however narrow the search.
 - The harvest is never past the end of the growth data, and is flagged as limited by that data exactly
   when it's at the end.
-- Of the logs that a trunk could give, no choice sells for more than the one made, and no wood is
-  sold twice. Measuring and pricing those logs is only tested.
+- Each log that's cut lies between the stump and the top of the taper curve, has a length and a small
+  end that its class accepts, and sells for its volume times that class's price. No wood is sold twice,
+  and no other choice of such logs, cut at any 10 cm marks, sells for more. Working out the top, the
+  diameters and the volumes from the taper curve is only tested.
 - An expense before the harvest is met by that same year's thinning if its cash is enough, and
   otherwise by felling in that year if that's enough. If neither is, the answer names the first later
   age, up to the planned harvest, at which felling is enough, and names none only if there is none.
