@@ -63,7 +63,10 @@ of the usual width comes within 1% of the best land value, but that's no guarant
   and `min_years_apart`, however narrow the search.
 - The harvest is never past the end of the growth data, and is flagged as limited by that data exactly
   when it's at the end.
-- Each log that's cut lies between the stump and the top of the taper curve, has a length and a small
+- The other warnings are raised exactly when the stand's peak basal area is past the crowding data,
+  the land value is 0 or less, or the search says that it dropped schedules. Working out those three
+  is only tested.
+ lies between the stump and the top of the taper curve, has a length and a small
   end that its class accepts, and sells for its volume times that class's price. No wood is sold twice,
   and no other choice of such logs, cut at any 10 cm marks, sells for more. Working out the top, the
   diameters and the volumes from the taper curve is only tested.
@@ -77,7 +80,7 @@ of the usual width comes within 1% of the best land value, but that's no guarant
 - That the schedule is the best one. It's compared with trying every schedule on small generated
   plots, and with a separate model in test/model.py.
 - Growth, losses, income and the cost of felling early.
-- The other warnings, and that the report prints these numbers and flags faithfully.
+- That the report prints these numbers and flags faithfully.
 
 **Checked at run time:** the ranges and order of the numbers in the plot file, and that no sum
 overflows.

@@ -29,6 +29,13 @@ pub fn advise(plot: Plot, width: Width = search.default_width) -> Advice {
   claim result.warnings.has(:limited_by_growth_data)
     == every row in plot.growth { row.age <= result.best.harvest.age }
 
+  // The other warnings are also given just when they apply.
+  claim result.warnings.has(:beyond_crowding_data)
+    == every row in plot.crowding { row.basal_area_m2_per_ha < result.best.peak_basal_area }
+  claim result.warnings.has(:does_not_pay) == (result.best.land_value(plot) <= 0.0)
+  claim (any warning in result.warnings { warning is :search_narrowed(_) })
+    == any proposal in search.propose(plot, width) { not proposal.is_exact }
+
   // A family never does better by felling ahead of the advice.
   claim every age in 1..result.best.harvest.age {
     not (early.harvest_at(plot, result.best, age).cost < 0.0)
@@ -71,6 +78,10 @@ fn best_unthinned(plot: Plot) -> Schedule {
 
 fn warnings_for(plot: Plot, best: Schedule, proposals: [Proposal]) -> List<Warning> {
   claim result.has(:limited_by_growth_data) == (best.harvest.age == plot.last_age())
+  claim result.has(:beyond_crowding_data) == (best.peak_basal_area > plot.last_basal_area())
+  claim result.has(:does_not_pay) == (best.land_value(plot) <= 0.0)
+  claim (any warning in result { warning is :search_narrowed(_) })
+    == any proposal in proposals { not proposal.is_exact }
 
   var warnings = List<Warning>()
   if best.harvest.age == plot.last_age() { warnings.push(:limited_by_growth_data) }

@@ -86,6 +86,10 @@ pub fn follow(plot: Plot, choices: [Choice], harvest_age: Age) -> Schedule {
 
   claim if are_allowed(choices, plot.thinning) { result.keeps_to(plot.thinning) }
 
+  // Each cut's trunks are sold as their most valuable logs.
+  claim every cut in result.thinnings { identical(cut.timber, cut.trunk.timber(plot)) }
+  claim identical(result.harvest.timber, result.harvest.trunk.timber(plot))
+
   var stand = Stand.plant(plot), thinnings = List<Cut>(), lost = 0, peak_basal_area = 0.0
   while stand.age < harvest_age {
     invariant lost >= 0 and gone(thinnings) + lost + stand.standing == plot.trees_planted
