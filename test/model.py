@@ -1,5 +1,6 @@
 #!/usr/bin/env python3
 """Compares the built program with a slow, plain model that tries every schedule in turn."""
+import collections
 import functools
 import json
 import math
@@ -10,9 +11,17 @@ import subprocess
 
 EXAMPLE = pathlib.Path(__file__).parent.parent / "examples" / "plot.json"
 
+Cut = collections.namedtuple("Cut", "age lost standing trees sales costs net")
+Planting = collections.namedtuple("Planting", "cuts present_value land_value peak_basal_area thinnings")
+Felling = collections.namedtuple("Felling", "age cash cost")
+
 
 def nearest(x):
     return math.floor(x + 0.5)
+
+
+def rounds_to(value, whole):
+    return abs(value - whole) <= 0.51
 
 
 def read_curve(rows, x_name, y_name, x):
@@ -61,8 +70,8 @@ def schedules(rules, first_age, harvest_age, count):
                 yield {age: share, **rest}
 
 
-def best_schedule(plot):
-    """Returns the best land value, and each cut of its schedule as (age, trees)."""
+def advise(plot):
+    """Returns the best planting, the best unthinned one, and a felling of the best at each age."""
     growth = [{"age": 0, "diameter_cm": 0, "height_m": 0}] + plot["growth"]
     costs, rules, interest = plot["costs"], plot["thinning"], 1 + plot["discount_percent"] / 100
     uncrowded = functools.cache(lambda name, age: read_curve(growth, "age", name, age))
@@ -70,9 +79,10 @@ def best_schedule(plot):
 
     def follow(thinnings, harvest_age):
         trees, diameter, value, cuts = plot["trees_planted"], 0, -costs["planting"], []
-        lost, millionths_lost = 0, 0
+        lost, millionths_lost, peak_basal_area = 0, 0, 0
         for age in range(1, harvest_age + 1):
             basal_area = trees * math.pi * (diameter / 200) ** 2 / plot["area_ha"]
+            peak_basal_area = max(peak_basal_area, basal_area)
             growth_percent, loss_percent = (
                 read_curve(plot["crowding"], "basal_area_m2_per_ha", name, basal_area)
                 for name in ["growth_percent", "loss_percent"]
@@ -87,31 +97,153 @@ def best_schedule(plot):
             cut = trees if age == harvest_age else trees * thinnings.get(age, 0) // 100
             if cut > 0 or age == harvest_age:
                 price = tree_value(nearest(diameter * 10), nearest(uncrowded("height_m", age) * 100))
-                cash += cut * (price - costs["per_tree_cut"]) - costs["per_cut"]
+                sales, bill = cut * price, cut * costs["per_tree_cut"] + costs["per_cut"]
+                newly_lost = lost - sum(earlier.lost for earlier in cuts)
+                cuts.append(Cut(age, newly_lost, trees, cut, sales, bill, sales - bill))
+                cash += sales - bill
                 trees -= cut
-                cuts.append((age, cut))
             value += cash / interest**age
-        return value / (1 - interest**-harvest_age), cuts
+        return Planting(cuts, value, value / (1 - interest**-harvest_age), peak_basal_area, thinnings)
 
-    return max(
+    def rank(planting):
+        return planting.land_value, -planting.cuts[-1].age, -len(planting.cuts)
+
+    plantings = [
         follow(thinnings, harvest_age)
         for harvest_age in range(1, growth[-1]["age"] + 1)
         for thinnings in schedules(rules, rules["first_age"], harvest_age, rules["max_count"])
-    )
+    ]
+    best = max(plantings, key=rank)
+    unthinned = max((planting for planting in plantings if len(planting.cuts) == 1), key=rank)
+
+    # The cost is the fall in the value of all plantings when just the first is cut short.
+    fellings = []
+    for age in range(1, best.cuts[-1].age + 1):
+        short = follow(best.thinnings, age)
+        value = short.present_value + best.land_value / interest**age
+        fellings.append(Felling(age, short.cuts[-1].net, (best.land_value - value) * interest**age))
+    return best, unthinned, fellings
+
+
+def run(*options):
+    return subprocess.check_output([os.environ["PROGRAM"], "plot.json", *options], text=True)
+
+
+def section(printed, title):
+    """Returns the lines below a heading, without their commas."""
+    return printed[printed.index(title) :].split("\n\n")[0].replace(",", "").splitlines()[1:]
+
+
+def check_schedule(printed, plot, best):
+    rows = [line.split() for line in section(printed, "SCHEDULE")[1:-1]]
+    assert [[int(cell) for cell in row[1:5] + row[6:]] for row in rows] == [
+        [cut.age, cut.lost, cut.standing, cut.trees, cut.sales, cut.costs, cut.net] for cut in best.cuts
+    ], best.cuts
+
+    *thinnings, harvest = best.cuts
+    thinned, lost = sum(cut.trees for cut in thinnings), sum(cut.lost for cut in best.cuts)
+    fates = f"{thinned} thinned + {lost} lost + {harvest.trees} felled"
+    assert section(printed, "SCHEDULE")[-1] == f"{fates} = {plot['trees_planted']} planted", fates
+
+
+def check_warnings(printed, plot, best):
+    expected = []
+    if best.cuts[-1].age == plot["growth"][-1]["age"]:
+        expected.append(f"limited by the growth data, which ends at age {best.cuts[-1].age}.")
+    if best.peak_basal_area > plot["crowding"][-1]["basal_area_m2_per_ha"]:
+        expected.append(f"The stand reaches {best.peak_basal_area:.1f} m2/ha")
+    if best.land_value <= 0:
+        expected.append("Teak doesn't pay")
+    assert printed.count("WARNING") == len(expected), expected
+    assert all(words in printed for words in expected), expected
+
+
+def check_income(printed, plot, best, unthinned):
+    sales = sum(cut.sales for cut in best.cuts)
+    upkeep = best.cuts[-1].age * plot["costs"]["upkeep_per_year"]
+    costs = plot["costs"]["planting"] + upkeep + sum(cut.costs for cut in best.cuts)
+    discounted = [
+        best.present_value,
+        best.land_value,
+        best.land_value / plot["area_ha"],
+        best.land_value * plot["discount_percent"] / 100,
+        unthinned.land_value,
+    ]
+    lines = section(printed, "EXPECTED INCOME")
+    amounts = [int(line.split()[-1]) for line in lines]
+    assert amounts[:3] == [sales, costs, sales - costs], (sales, costs)
+    for amount, value in zip(amounts[3:], discounted, strict=True):
+        assert rounds_to(value, amount), (value, amount)
+    assert f"felled at age {unthinned.cuts[-1].age} " in lines[-1], unthinned
+
+
+def check_early_table(printed, fellings):
+    rows = [[int(cell) for cell in line.split()] for line in section(printed, "FELLING EARLY")[2:]]
+    shown = [felling for felling in fellings[:-1] if felling.cash > 0]
+    assert [row[:2] for row in rows] == [[felling.age, felling.cash] for felling in shown], shown
+    for (_, _, cost, per_hundred), felling in zip(rows, shown):
+        assert cost >= 0 and rounds_to(felling.cost, cost), felling
+        assert rounds_to(100 * felling.cost / felling.cash, per_hundred), felling
+
+
+def check_expense(best, fellings, rupiah, age):
+    def raises(cash):
+        if cash <= 0:
+            return "raises no cash"
+        verdict = "covers the expense" if cash >= rupiah else f"is Rp {rupiah - cash} short"
+        return f"raises Rp {cash} which {verdict}"
+
+    *thinnings, harvest = best.cuts
+    thinning_cash = sum(cut.net for cut in thinnings if cut.age == age)
+    enough = [felling for felling in fellings if felling.age >= age and felling.cash >= rupiah]
+    if age >= harvest.age:
+        expected = f"The planned harvest at age {harvest.age} comes by then so keep to the schedule."
+        expected += f" It {raises(harvest.net)}."
+    elif thinning_cash >= rupiah:
+        expected = f"That year's thinning {raises(thinning_cash)}. Keep to the schedule."
+    else:
+        expected = f"Felling then {raises(fellings[age - 1].cash)}. "
+        if not enough:
+            expected += "No later felling up to the planned harvest raises enough."
+        elif enough[0].age == age:
+            expected += "It costs Rp COST against keeping to the schedule."
+        else:
+            expected += f"Felling first raises enough at age {enough[0].age} at a cost of Rp COST."
+
+    printed = run("--expense", str(rupiah), "--at-age", str(age))
+    answer = " ".join(section(printed, f"FAMILY EXPENSE of Rp {rupiah:,} at age {age}\n"))
+    match = re.fullmatch(re.escape(expected).replace("COST", r"(\d+)"), answer)
+    assert match, (rupiah, age, expected, answer)
+    for cost in match.groups():
+        assert rounds_to(enough[0].cost, int(cost)), (rupiah, age, enough[0], answer)
+
+
+def telling_expenses(best, fellings):
+    """Returns amounts and ages on both sides of where the answer changes."""
+    middle = fellings[len(fellings) // 2]
+    edges = [(cut.net, cut.age) for cut in best.cuts] + [
+        (middle.cash, middle.age),
+        (middle.cash, 1),
+        (max(felling.cash for felling in fellings), 1),
+        (best.cuts[0].net, best.cuts[0].age + 1),
+    ]
+    return sorted({(max(cash + extra, 1), age) for cash, age in edges for extra in [0, 1]})
 
 
 def compare(plot):
     pathlib.Path("plot.json").write_text(json.dumps(plot))
-    printed = subprocess.check_output([os.environ["PROGRAM"], "plot.json"], text=True)
-    plain = printed.replace(",", "")
-    rows = re.findall(r"^(?:Thin|Fell) +(\d+) +\d+ +\d+ +(\d+)", plain, re.MULTILINE)
-    printed_value = int(re.search(r"replanting forever +(-?\d+)", plain)[1])
-
-    value, cuts = best_schedule(plot)
-    assert [(int(age), int(trees)) for age, trees in rows] == cuts, (cuts, printed)
-    assert abs(printed_value - value) <= 1, (value, printed)
-    is_limited = cuts[-1][0] == plot["growth"][-1]["age"]
-    assert ("limited by the growth data" in printed) == is_limited, printed
+    printed = run()
+    best, unthinned, fellings = advise(plot)
+    try:
+        check_schedule(printed, plot, best)
+        check_warnings(printed, plot, best)
+        check_income(printed, plot, best, unthinned)
+        check_early_table(printed, fellings)
+        for rupiah, age in telling_expenses(best, fellings):
+            check_expense(best, fellings, rupiah, age)
+    except AssertionError:
+        print(json.dumps(plot), printed, sep="\n")
+        raise
 
 
 # The example, with fewer years and choices so that the model can try them all.
