@@ -49,6 +49,19 @@ test "of ages that are worth the same, the earliest is chosen" {
   expect advice.best.harvest.age == 1 and advice.warnings == [:does_not_pay]
 }
 
+test "upkeep, which every schedule pays forever, doesn't break a tie" {
+  plot = Plot {
+    ..roomy(each(3.0, 6.0, 8.5, 10.0)),
+    prices: [price(0.0, [1.0], 0)],
+    costs: Costs { upkeep_per_year: each(34_301, 400_000) },
+    thinning: ThinningRules { max_percent: 0 },
+  }
+
+  advice = advise(plot)
+  expect advice.best.harvest.age == 1 and advice.unthinned.harvest.age == 1
+  expect advice.warnings == [:does_not_pay]
+}
+
 test "the advice is never worse than not thinning" (small: SmallPlot) {
   plot = small.plot()
   advice = advise(plot)

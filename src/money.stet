@@ -16,6 +16,11 @@ pub fn land_value(plot: Plot, value_of_one_planting: F64, harvest_age: Age) -> F
   value_of_one_planting / (1.0 - discount(plot, harvest_age))
 }
 
+// What it's worth now to pay the upkeep at the end of every year, forever.
+pub fn endless_upkeep(plot: Plot) -> F64 {
+  F64(plot.costs.upkeep_per_year) * 100.0 / plot.discount_percent
+}
+
 // The level income, at the end of every year, that is worth as much as the land.
 pub fn yearly_equivalent(plot: Plot, land_value: F64) -> F64 {
   land_value * plot.discount_percent / 100.0

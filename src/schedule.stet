@@ -166,11 +166,16 @@ pub fn Schedule.total_costs(self, plot: Plot) -> Int {
 // What the rest of this planting is worth at `age`, just before any cut of that year. Upkeep is
 // paid at the end of each year, so that year's is already spent.
 pub fn Schedule.value_from(self, plot: Plot, age: Age) -> F64 {
-  var value = 0.0
+  var value = @value_of_cuts_from(plot, age)
   for year in age + 1..=@harvest.age {
     value -= F64(plot.costs.upkeep_per_year) * money.discount(plot, year - age)
   }
 
+  value
+}
+
+fn Schedule.value_of_cuts_from(self, plot: Plot, age: Age) -> F64 {
+  var value = 0.0
   for cut in @cuts() {
     if cut.age >= age {
       value += F64(cut.net()) * money.discount(plot, cut.age - age)
@@ -185,6 +190,9 @@ pub fn Schedule.present_value(self, plot: Plot) -> F64 {
   @value_from(plot, 0) - F64(plot.costs.planting)
 }
 
+// Every schedule pays the same upkeep forever. It's valued apart, so its rounding can't break a
+// tie.
 pub fn Schedule.land_value(self, plot: Plot) -> F64 {
-  money.land_value(plot, @present_value(plot), @harvest.age)
+  before_upkeep = @value_of_cuts_from(plot, 0) - F64(plot.costs.planting)
+  money.land_value(plot, before_upkeep, @harvest.age) - money.endless_upkeep(plot)
 }
