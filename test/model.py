@@ -6,6 +6,7 @@ import json
 import math
 import os
 import pathlib
+import random
 import re
 import subprocess
 
@@ -70,15 +71,25 @@ def schedules(rules, first_age, harvest_age, count):
                 yield {age: share, **rest}
 
 
-def advise(plot):
+def best_of(plantings, printed_cuts):
+    """A tie goes to the earliest harvest, then the fewest thinnings, and then the program's choice."""
+    most = max(planting.land_value for planting in plantings)
+    tied = [each for each in plantings if math.isclose(each.land_value, most, rel_tol=1e-13)]
+    return min(tied, key=lambda each: (each.cuts[-1].age, len(each.cuts), each.cuts != printed_cuts))
+
+
+def advise(plot, printed_cuts):
     """Returns the best planting, the best unthinned one, and a felling of the best at each age."""
-    growth = [{"age": 0, "diameter_cm": 0, "height_m": 0}] + plot["growth"]
+    growth = plot["growth"]
+    if growth[0]["age"] > 0:
+        growth = [{"age": 0, "diameter_cm": 0, "height_m": 0}] + growth
     costs, rules, interest = plot["costs"], plot["thinning"], 1 + plot["discount_percent"] / 100
     uncrowded = functools.cache(lambda name, age: read_curve(growth, "age", name, age))
     tree_value = functools.cache(lambda mm, cm: trunk_value(plot, mm, cm))
 
     def follow(thinnings, harvest_age):
-        trees, diameter, value, cuts = plot["trees_planted"], 0, -costs["planting"], []
+        trees, value, cuts = plot["trees_planted"], -costs["planting"], []
+        diameter = uncrowded("diameter_cm", 0)
         lost, millionths_lost, peak_basal_area = 0, 0, 0
         for age in range(1, harvest_age + 1):
             basal_area = trees * math.pi * (diameter / 200) ** 2 / plot["area_ha"]
@@ -105,16 +116,13 @@ def advise(plot):
             value += cash / interest**age
         return Planting(cuts, value, value / (1 - interest**-harvest_age), peak_basal_area, thinnings)
 
-    def rank(planting):
-        return planting.land_value, -planting.cuts[-1].age, -len(planting.cuts)
-
     plantings = [
         follow(thinnings, harvest_age)
         for harvest_age in range(1, growth[-1]["age"] + 1)
         for thinnings in schedules(rules, rules["first_age"], harvest_age, rules["max_count"])
     ]
-    best = max(plantings, key=rank)
-    unthinned = max((planting for planting in plantings if len(planting.cuts) == 1), key=rank)
+    best = best_of(plantings, printed_cuts)
+    unthinned = best_of([planting for planting in plantings if len(planting.cuts) == 1], [])
 
     # The cost is the fall in the value of all plantings when just the first is cut short.
     fellings = []
@@ -134,11 +142,14 @@ def section(printed, title):
     return printed[printed.index(title) :].split("\n\n")[0].replace(",", "").splitlines()[1:]
 
 
-def check_schedule(printed, plot, best):
+def read_cuts(printed):
     rows = [line.split() for line in section(printed, "SCHEDULE")[1:-1]]
-    assert [[int(cell) for cell in row[1:5] + row[6:]] for row in rows] == [
-        [cut.age, cut.lost, cut.standing, cut.trees, cut.sales, cut.costs, cut.net] for cut in best.cuts
-    ], best.cuts
+    return [Cut(*map(int, row[1:5] + row[6:])) for row in rows]
+
+
+def check_schedule(printed, plot, best):
+    assert read_cuts(printed) == best.cuts, best.cuts
+    assert re.findall(r"\d+", printed.splitlines()[0]) == [str(cut.age) for cut in best.cuts]
 
     *thinnings, harvest = best.cuts
     thinned, lost = sum(cut.trees for cut in thinnings), sum(cut.lost for cut in best.cuts)
@@ -216,6 +227,7 @@ def check_expense(best, fellings, rupiah, age):
     assert match, (rupiah, age, expected, answer)
     for cost in match.groups():
         assert rounds_to(enough[0].cost, int(cost)), (rupiah, age, enough[0], answer)
+    return answer
 
 
 def telling_expenses(best, fellings):
@@ -231,19 +243,80 @@ def telling_expenses(best, fellings):
 
 
 def compare(plot):
+    """Returns the report, and the answers to the expenses that were tried."""
     pathlib.Path("plot.json").write_text(json.dumps(plot))
     printed = run()
-    best, unthinned, fellings = advise(plot)
+    best, unthinned, fellings = advise(plot, read_cuts(printed))
     try:
         check_schedule(printed, plot, best)
         check_warnings(printed, plot, best)
         check_income(printed, plot, best, unthinned)
         check_early_table(printed, fellings)
-        for rupiah, age in telling_expenses(best, fellings):
-            check_expense(best, fellings, rupiah, age)
+        answers = [check_expense(best, fellings, *due) for due in telling_expenses(best, fellings)]
     except AssertionError:
         print(json.dumps(plot), printed, sep="\n")
         raise
+    return printed + "\n".join(answers)
+
+
+def generated_plot(seed):
+    """Returns a plot with so few years and choices that the model can try them all."""
+    rng = random.Random(seed)
+
+    def rising(count, low, high):
+        return sorted(rng.uniform(low, high) for _ in range(count))
+
+    def table(**columns):
+        return [dict(zip(columns, row)) for row in zip(*columns.values())]
+
+    def cost(most):
+        return rng.choice([0, rng.randint(1, most), rng.randint(1, most)])
+
+    trees = rng.choice([rng.randint(1, 12), rng.randint(13, 3000), rng.randint(13, 3000)])
+    last_age = rng.choice([rng.randint(1, 7), *range(8, 13)])
+    ages = sorted({last_age, *(rng.randint(0, last_age) for _ in range(rng.randint(0, 3)))})
+    crowding_rows, taper_rows = rng.choice([1, 2, 3, 3, 4, 4]), rng.randint(2, 4)
+    max_percent = rng.choice([0, 99, *(rng.randint(10, 70) for _ in range(8))])
+    return {
+        "area_ha": max(trees / rng.uniform(300, 3000), 0.001),
+        "trees_planted": trees,
+        "discount_percent": rng.uniform(1, rng.choice([10, 60])),
+        "growth": table(
+            age=ages, diameter_cm=rising(len(ages), 1, 50), height_m=rising(len(ages), 1, 7)
+        ),
+        "crowding": table(
+            basal_area_m2_per_ha=rising(crowding_rows, 0, 50),
+            growth_percent=[100] + rising(crowding_rows - 1, 0, 40)[::-1],
+            loss_percent=rising(crowding_rows, 0, rng.choice([0, 5, 30, 100])),
+        ),
+        "taper": table(
+            height_percent=[0] + rising(taper_rows - 1, 30, 100),
+            diameter_percent=rising(taper_rows, 40, 120)[::-1],
+        ),
+        "stump_m": rng.randint(0, 4) / 10,
+        "prices": [
+            {
+                "name": f"A{grade}",
+                "min_diameter_cm": rng.randint(0, 100 * grade) / 10,
+                "lengths_m": [rng.randint(2, 20) / 10 for _ in range(rng.randint(1, 2))],
+                "rupiah_per_m3": rng.randint(100_000, 1_000_000) * grade**2,
+            }
+            for grade in rng.sample([1, 2, 3], rng.randint(1, 3))
+        ],
+        "costs": {
+            "planting": cost(5_000 * trees),
+            "upkeep_per_year": cost(500 * trees),
+            "per_cut": cost(1_000 * trees),
+            "per_tree_cut": cost(3_000),
+        },
+        "thinning": {
+            "max_percent": max_percent,
+            "step_percent": rng.randint(max_percent // 3 + 1, 50),
+            "max_count": rng.choice([0, 1, 2, 2, 3, 3]),
+            "first_age": rng.randint(1, 4),
+            "min_years_apart": rng.randint(1, 3),
+        },
+    }
 
 
 # The example, with fewer years and choices so that the model can try them all.
@@ -252,3 +325,25 @@ rules = {**example["thinning"], "max_count": 2, "step_percent": 25}
 compare({**example, "growth": example["growth"][:6], "thinning": rules})
 compare({**example, "growth": example["growth"][:5], "thinning": rules, "discount_percent": 14})
 compare({**example, "growth": example["growth"][:4], "area_ha": 0.01, "trees_planted": 23})
+
+# The generated plots have to reach every kind of schedule, warning and answer.
+reports = [compare(generated_plot(seed)) for seed in range(200)]
+for pattern in [
+    "Don't thin",
+    r"Thin at age \d+\.",
+    r"Thin at ages \d+ and \d+\.",
+    r"Thin at ages \d+, \d+ and \d+\.",
+    r"Fell at age \d+\.\n\nSCHEDULE",
+    "limited by the growth data",
+    "the crowding data ends",
+    "doesn't pay",
+    r"\+ 0 felled",
+    "none that sell",
+    "No earlier harvest",
+    "The planned harvest",
+    "That year's thinning",
+    "It costs Rp",
+    "Felling first raises enough",
+    "No later felling",
+]:
+    assert any(re.search(pattern, report) for report in reports), pattern
