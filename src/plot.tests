@@ -24,6 +24,31 @@ test "a number out of range is refused by name" {
   expect complaint("[2, 3]", "[0, 3]") == `"prices[0].lengths_m[0]": must be 0.1 to 60.0`
 }
 
+test "every number has its range" {
+  (name, range) = each(
+    ("area_ha", "0.001 to 10000.0"),
+    ("age", "0 to 200"),
+    ("height_m", "0.0 to 60.0"),
+    ("basal_area_m2_per_ha", "0.0 to 10000.0"),
+    ("growth_percent", "0.0 to 100.0"),
+    ("loss_percent", "0.0 to 100.0"),
+    ("height_percent", "0.0 to 100.0"),
+    ("diameter_percent", "0.0 to 200.0"),
+    ("stump_m", "0.0 to 60.0"),
+    ("min_diameter_cm", "0.0 to 600.0"),
+    ("rupiah_per_m3", "0 to 1000000000"),
+    ("planting", "0 to 1000000000000"),
+    ("upkeep_per_year", "0 to 1000000000000"),
+    ("per_cut", "0 to 1000000000000"),
+    ("per_tree_cut", "0 to 1000000000"),
+    ("step_percent", "1 to 99"),
+    ("max_count", "0 to 200"),
+    ("first_age", "1 to 200"),
+    ("min_years_apart", "1 to 200"),
+  )
+  expect complaint("\"{name}\": ", "\"{name}\": -1").ends_with("{name}\": must be {range}")
+}
+
 test "a curve that is out of order or runs backward is refused" {
   expect complaint(`"age": 5,`, `"age": 3,`) == `"growth": age must rise from row to row`
   expect complaint(`"diameter_cm": 53`, `"diameter_cm": 47`)
@@ -74,4 +99,25 @@ test "a field that's left out has the value that the README gives" {
 
 test "the allowed share can't be left out" {
   expect complaint(`"max_percent": 40,`, "") == `"thinning.max_percent": is needed`
+}
+
+test "old trees may stop growing" {
+  expect complaint(`"diameter_cm": 53, "height_m": 27`, `"diameter_cm": 48, "height_m": 26`)
+    == "accepted"
+}
+
+// Returns the complaint about the smallest plot, once the line that has this list holds these rows.
+fn complaint_about_rows(name: Str, rows: Str) -> Text {
+  line = only_required_fields.lines().first_where(line => line.contains("\"{name}\": ["))
+    else panic("the plot has this list")
+  _ = read(only_required_fields.replace(line, "\"{name}\": [{rows}],")) catch e { return "{e}" }
+  "accepted"
+}
+
+test "a plot with nothing to grow or sell by is refused" {
+  expect complaint_about_rows("growth", each("", `{ "age": 0, "diameter_cm": 1, "height_m": 1 }`))
+    == `"growth": needs a last row with an age above 0`
+  expect complaint_about_rows("crowding", "") == `"crowding": needs at least one row`
+  expect complaint_about_rows("prices", "") == `"prices": needs at least one row`
+  expect complaint("[2, 3]", "[]") == `"prices[0].lengths_m": needs at least one length`
 }
