@@ -20,6 +20,10 @@ test "a cone has a third of a cylinder's volume" {
   expect cone([price(0.0, [10.0], 1_000_000)]).volume_m3.is_near(pi * 0.04 * 10.0 / 3.0, 1e-4)
 }
 
+test "a cone's logs add up to its whole volume" {
+  expect cone([price(0.0, [2.0], 1_000_000)]).volume_m3.is_near(pi * 0.04 * 10.0 / 3.0, 1e-4)
+}
+
 test "a log is priced by its small end, which may be exactly the least diameter" {
   expect cone([price(32.0, [2.0], 1_000_000)]).pieces() == [(0, 20, 0)]
   expect cone([price(32.1, [2.0], 1_000_000)]).pieces() == []

@@ -12,6 +12,12 @@ code=0
 test "$code" = 2
 grep -qF 'no such file or folder' err
 
+# Standard output is open only for reading, so the report can't be written.
+code=0
+"$PROGRAM" "$example" --search-width 100 1< out 2> err || code=$?
+test "$code" = 3
+grep -qF 'the output is incomplete' err
+
 # A search with a hundredth of the usual width comes within 1% of the exact land value.
 land_value() { sed -n 's/^Land value, replanting forever *//p' "$1" | tr -d ,; }
 "$PROGRAM" "$example" --search-width 10000 > narrow
