@@ -52,8 +52,8 @@ test "a narrow search keeps to the rules, and is unbeaten where it says it's exa
   _ = expect_unbeaten(small.plot(), 1 + Int(width) % 40)
 }
 
-test "a crowded plot is thinned as often as it may be" {
-  small = SmallPlot {
+fn crowded() -> SmallPlot {
+  SmallPlot {
     trees: 100,
     years: 7,
     discount_percent: 5,
@@ -62,15 +62,68 @@ test "a crowded plot is thinned as often as it may be" {
     cost: 1,
     max_percent: 40,
     steps: 0,
-    max_count: each(0..=3),
+    max_count: 3,
     first_age: 0,
-    years_apart: each(0, 1),
+    years_apart: 0,
   }
+}
 
+test "a crowded plot is thinned as often as it may be" {
+  small = SmallPlot { ..crowded(), max_count: each(0..=3), years_apart: each(0, 1) }
   expect expect_unbeaten(small.plot()) == small.max_count
 }
 
 test "a thinning that gains nothing isn't proposed" {
   worthless = Plot { ..plain(), prices: [price(0.0, [1.0], 0)] }
   expect propose(worthless).all(proposal => proposal.choices.is_empty())
+}
+
+test "a fourth thinning is made if it's allowed, and a fifth that doesn't pay isn't" {
+  rules = ThinningRules { max_percent: 15, step_percent: 15, max_count: each(4, 5) }
+  expect expect_unbeaten(Plot { ..crowded().plot(), thinning: rules }) == 4
+}
+
+// Returns the branch at age 6 that was thinned by one step at each of these ages.
+fn thinned_at(plot: Plot, ages: [Age]) -> Branch {
+  var stand = Stand.plant(plot)
+  for age in 1..=6 {
+    _ = stand.grow(plot)
+    if ages.has(age) { _ = stand.thin(plot.thinning, 1) }
+  }
+
+  Branch { stand, choices: Frozen.of(ages.map(age => Choice { age, steps: 1 })) }
+}
+
+// Returns how many of the two branches are kept when any two stands count as alike.
+fn kept_of(first: [Age], second: [Age], max_count: Int = 3) -> Int {
+  plot = Plot {
+    ..plain(),
+    thinning: ThinningRules { max_percent: 50, max_count, min_years_apart: 3 },
+  }
+
+  var pool = Pool {
+    branches: [thinned_at(plot, first), thinned_at(plot, second)],
+    room: 1,
+    cell_width: widest_cell,
+  }
+
+  pool.keep_best_in_each_cell(plot)
+  pool.branches.size
+}
+
+test "a branch is dropped only for one with the same chances to thin" {
+  expect kept_of([1], [2]) == 1
+  expect kept_of([1], [6]) == 2
+  expect kept_of([1], [1, 4]) == 2
+}
+
+test "the unthinned stand is kept even where thinnings can't run out" {
+  expect kept_of([], [1], max_count: 200) == 2
+}
+
+test "a branch that was just thinned is ranked by the trees it has left too" {
+  var market = Market { discount: 0.5 }, values = List<F64>()
+  thinned_at(plain(), [])
+    .each_thinning(plain(), edit market, branch => values.push(branch.rank().0))
+  expect values == List.filled(5, 0.5 * 100.0 * 6.0 * 11_310.0)
 }
