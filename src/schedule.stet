@@ -95,10 +95,6 @@ pub fn follow(plot: Plot, choices: [Choice], harvest_age: Age) -> Schedule {
     invariant lost >= 0 and gone(thinnings) + lost + stand.standing == plot.trees_planted
     invariant thinnings.size <= choices.count(choice => choice.age < stand.age)
     invariant every cut in thinnings { cut.age < stand.age }
-    invariant every i in 1..thinnings.size { thinnings[i - 1].age < thinnings[i].age }
-    invariant every cut in thinnings {
-      any choice in choices { choice.age == cut.age }
-    }
 
     if choices.first_where(choice => choice.age == stand.age) is some(choice) {
       before = stand

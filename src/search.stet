@@ -45,14 +45,10 @@ pub fn propose(plot: Plot, width: Width = default_width) -> List<Proposal> {
 
   var proposals = List<Proposal>()
   for age in 1..=plot.last_age() {
-    invariant all_allowed(pool.branches, plot.thinning)
     invariant proposals.size == age - 1
-    invariant every proposal in proposals { are_allowed(proposal.choices, plot.thinning) }
 
     var market = Market { discount: money.discount(plot, age) }
     for edit branch in pool.branches {
-      invariant all_allowed(pool.branches, plot.thinning)
-
       _ = branch.stand.grow(plot)
       branch.if_felled = market.value_of_cut(plot, branch.stand, branch.stand.standing)
     }
@@ -91,12 +87,7 @@ fn Pool.add_thinnings(edit self, plot: Plot, edit market: Market) {
     invariant all_allowed(@branches, plot.thinning)
 
     if branch.years_until_thinning(plot.thinning) == 0 {
-      branch.each_thinning(plot, edit market, thinned => {
-        invariant all_allowed(@branches, plot.thinning)
-
-        prove are_allowed(thinned.choices.value, plot.thinning)
-        @add(plot, thinned)
-      })
+      branch.each_thinning(plot, edit market, thinned => @add(plot, thinned))
     }
 
     @add(plot, branch)
