@@ -20,6 +20,9 @@ pub fn advise(plot: Plot, width: Width = search.default_width) -> Advice {
   claim result.best.planted == plot.trees_planted
   claim result.best.max_percent == plot.thinning.max_percent
 
+  // The advice is for this very plot, so all that `follow` claims holds of it.
+  claim identical(result.best, schedule.follow(plot, result.best.choices, result.best.harvest.age))
+
   // However narrow the search, the advised thinnings keep to the adviser's rules.
   claim result.best.keeps_to(plot.thinning)
   claim result.unthinned.thinnings.is_empty()
