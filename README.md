@@ -56,7 +56,7 @@ of the usual width comes within 1% of the best land value, but that's no guarant
 5% steps over 80 years take half a minute, and steps of 1% take minutes. A smaller width is quicker.
 
 ## How sure it is
-**Proved,** for every plot:
+**Proved,** for every plot, in every run that finishes:
 - The trees thinned, lost and finally felled add up exactly to the number planted.
 - No thinning removes more than the allowed share of the trees then standing, or clears the plot.
 - The advised thinnings come in order and before the harvest, and keep to `max_count`, `first_age`
@@ -66,21 +66,27 @@ of the usual width comes within 1% of the best land value, but that's no guarant
 - The other warnings are raised exactly when the stand's peak basal area is past the crowding data,
   the land value is 0 or less, or the search says that it dropped schedules. Working out those three
   is only tested.
- lies between the stump and the top of the taper curve, has a length and a small
-  end that its class accepts, and sells for its volume times that class's price. No wood is sold twice,
-  and no other choice of such logs, cut at any 10 cm marks, sells for more. Working out the top, the
-  diameters and the volumes from the taper curve is only tested.
+- Each log that's cut lies between the stump and the top of the taper curve, has a length and an upper
+  end that its class accepts, and sells for its volume times that class's price, to the nearest rupiah.
+  No wood is sold twice, and no other choice of such logs, cut at any 10 cm marks, sells for more.
+  Working out the top, the diameters and the volumes from the taper curve is only tested.
 - An expense before the harvest is met by that same year's thinning if its cash is enough, and
   otherwise by felling in that year if that's enough. If neither is, the answer names the first later
   age, up to the planned harvest, at which felling is enough, and names none only if there is none.
   Working out the cash is only tested.
-- The cost of felling at any age before the advised harvest is never negative.
+- The cost of felling at any age before the advised harvest is never negative, since the harvest is
+  brought forward wherever it would be. Working out that cost is only tested.
 
 **Only tested:**
 - That the schedule is the best one. It's compared with trying every schedule on small generated
-  plots, and with a separate model in test/model.py.
-- Growth, losses, income and the cost of felling early.
+  plots.
+- Growth, losses, income, and the cash and the cost of felling early.
+- Reading the plot file, and the values of fields that are left out.
 - That the report prints these numbers and flags faithfully.
+
+test/model.py is a separate model that tries every schedule. On three versions of the example and 200
+generated plots, it checks the printed schedule, warnings, income, early fellings and the answers to
+expenses. Its plots are too small to narrow the search.
 
 **Checked at run time:** the ranges and order of the numbers in the plot file, and that no sum
 overflows.
