@@ -152,6 +152,16 @@ test "says how to meet a family expense" with scenarios {
   })
 }
 
+// No log sells before the thinning at age 8.
+test "a family that has to wait isn't told to fell when a thinning would do" with scenarios {
+  with_plot(small_plot.replace(`"min_diameter_cm": 10`, `"min_diameter_cm": 15`), () => {
+    expect expense_answer(2_166_178, 7) == [
+      "Felling then raises no cash.",
+      "The planned thinning at age 8 raises Rp 2,166,178, which covers the expense.",
+    ]
+  })
+}
+
 test "an expense needs both an amount and an age" with scenarios {
   with_plot(small_plot, () => {
     result = run_command(
