@@ -15,6 +15,15 @@ pub type Answer =
   | felling_covers(EarlyHarvest)
   | falls_short(cash: Int, first_enough: EarlyHarvest?)
 
+// The felling that the answer suggests, now or later.
+spec fn Answer.felling(self) -> EarlyHarvest? {
+  match self {
+    :harvest_is_due(_) | :thinning_covers(_) => none
+    :felling_covers(harvest) => harvest
+    :falls_short(_, later) => later
+  }
+}
+
 pub fn answer(plot: Plot, best: Schedule, expense: Expense) -> Answer {
   // The family is never told that too little will do.
   claim match result {
@@ -23,6 +32,13 @@ pub fn answer(plot: Plot, best: Schedule, expense: Expense) -> Answer {
     :felling_covers(harvest) => harvest.cash >= expense.rupiah
     :falls_short(cash, later) => cash < expense.rupiah
       and if later is some(harvest) { harvest.cash >= expense.rupiah }
+  }
+
+  // The family is never told to give up the plot in a year whose thinning would do.
+  claim if result.felling() is some(harvest) {
+    every cut in best.thinnings {
+      if cut.age == harvest.age { cut.net() < expense.rupiah }
+    }
   }
 
   // Each answer is given just when no gentler one would do, at the age when the money is needed.
