@@ -8,8 +8,6 @@
   what waiting was worth, less what felling gives, both in rupiah of that year.
 - **Do the trees of a plot differ in size?** The spec gives one growth curve, so here they don't. A
   thinning takes average trees, and all trunks reach a price class in the same year.
-- **Should a family that falls short be told of a later thinning?** Here it's told only of the first
-  age at which felling raises enough, even if that year's planned thinning would raise enough too.
 
 ## Rules that must always hold
 1. The trees thinned, lost and finally felled add up exactly to the number planted.
@@ -22,7 +20,7 @@
 7. The advised thinnings come in order and before the harvest, and keep to `max_count`, `first_age`
    and `min_years_apart`.
 8. A family is never told that too little cash will do, to fell the plot in a year whose thinning
-   covers the expense that's due then, or that no felling up to the harvest will do when one would.
+   would cover the expense, or that no later felling up to the harvest will do when one would.
 
 ## Other rules that a user would notice
 - Ages are whole years. A year's growth and losses follow from the basal area that it starts with,

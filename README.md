@@ -72,8 +72,8 @@ of the usual width comes within 1% of the best land value, but that's no guarant
   Working out the top, the diameters and the volumes from the taper curve is only tested.
 - An expense before the harvest is met by that same year's thinning if its cash is enough, and
   otherwise by felling in that year if that's enough. If neither is, the answer names the first later
-  age, up to the planned harvest, at which felling is enough, and names none only if there is none.
-  Working out the cash is only tested.
+  age, up to the planned harvest, at which one of them is enough, and again prefers the thinning. It
+  names none only if there is none. Working out the cash is only tested.
 - The cost of felling at any age before the advised harvest is never negative, since the harvest is
   brought forward wherever it would be. Working out that cost is only tested.
 

@@ -1,6 +1,6 @@
 // How the plot can meet a family expense. Income from earlier thinnings is taken to be spent.
 import ./early { EarlyHarvest }
-import ./plot { Plot }
+import ./plot { Age, Plot }
 import ./schedule { Schedule }
 
 // `age` is the trees' age when the money is needed.
@@ -9,85 +9,99 @@ pub data Expense { rupiah: Amount, age: DueAge }
 pub type Amount = Int where it > 0, "must be above 0"
 pub type DueAge = Int where it > 0, "must be above 0"
 
+// A way to raise money in one year.
+pub type Source = thinning(age: Age, cash: Int) | felling(EarlyHarvest)
+
 pub type Answer =
   | harvest_is_due(cash: Int)  // The planned harvest comes by then, so nothing is felled early.
-  | thinning_covers(cash: Int)
-  | felling_covers(EarlyHarvest)
-  | falls_short(cash: Int, first_enough: EarlyHarvest?)
+  | covered(Source)
+  | falls_short(cash: Int, first_enough: Source?)
 
-// The felling that the answer suggests, now or later.
-spec fn Answer.felling(self) -> EarlyHarvest? {
+spec fn Source.age(self) -> Age {
   match self {
-    :harvest_is_due(_) | :thinning_covers(_) => none
-    :felling_covers(harvest) => harvest
+    :thinning(age, _) => age
+    :felling(harvest) => harvest.age
+  }
+}
+
+// What the answer suggests, now or later.
+spec fn Answer.source(self) -> Source? {
+  match self {
+    :harvest_is_due(_) => none
+    :covered(source) => source
     :falls_short(_, later) => later
   }
 }
 
+spec fn thinning_would_do(best: Schedule, rupiah: Amount, age: Int) -> Bool {
+  any cut in best.thinnings { cut.age == age and cut.net() >= rupiah }
+}
+
+spec fn nothing_would_do(plot: Plot, best: Schedule, rupiah: Amount, age: Age) -> Bool {
+  not thinning_would_do(best, rupiah, age) and early.harvest_at(plot, best, age).cash < rupiah
+}
+
 pub fn answer(plot: Plot, best: Schedule, expense: Expense) -> Answer {
-  // The family is never told that too little will do.
-  claim match result {
-    :harvest_is_due(_) => best.harvest.age <= expense.age
-    :thinning_covers(cash) => cash >= expense.rupiah
-    :felling_covers(harvest) => harvest.cash >= expense.rupiah
-    :falls_short(cash, later) => cash < expense.rupiah
-      and if later is some(harvest) { harvest.cash >= expense.rupiah }
+  // The family is never told that too little will do, or of cash that the plot doesn't give.
+  claim if result.source() is some(:thinning(age, cash)) {
+    cash >= expense.rupiah and any cut in best.thinnings { cut.age == age and cut.net() == cash }
+  }
+
+  claim if result.source() is some(:felling(harvest)) {
+    harvest.cash >= expense.rupiah and identical(harvest, early.harvest_at(plot, best, harvest.age))
   }
 
   // The family is never told to give up the plot in a year whose thinning would do.
-  claim if result.felling() is some(harvest) {
-    every cut in best.thinnings {
-      if cut.age == harvest.age { cut.net() < expense.rupiah }
-    }
+  claim if result.source() is some(:felling(harvest)) {
+    not thinning_would_do(best, expense.rupiah, harvest.age)
   }
 
-  // Each answer is given just when no gentler one would do, at the age when the money is needed.
+  // Each answer is for the age when the money is needed.
   claim (result is :harvest_is_due(_)) == (best.harvest.age <= expense.age)
   claim if result is :harvest_is_due(cash) { cash == best.harvest.net() }
-  claim if result is :thinning_covers(cash) {
-    any cut in best.thinnings { cut.age == expense.age and cut.net() == cash }
-  }
-
-  claim if result is :felling_covers(_) | :falls_short(_, _) {
-    every cut in best.thinnings {
-      if cut.age == expense.age { cut.net() < expense.rupiah }
-    }
-  }
-
-  claim if result is :felling_covers(harvest) {
-    harvest.age == expense.age and identical(harvest, early.harvest_at(plot, best, expense.age))
-  }
-
+  claim if result is :covered(source) { source.age() == expense.age }
   claim if result is :falls_short(cash, _) {
-    cash == early.harvest_at(plot, best, expense.age).cash
+    cash < expense.rupiah and cash == early.harvest_at(plot, best, expense.age).cash
   }
 
-  // A family that falls short is given the first age that raises enough, if there is one.
+  // A family that falls short is given the first later age that raises enough, if there is one.
   claim if result is :falls_short(_, some(first)) {
-    expense.age < first.age <= best.harvest.age
-      and identical(first, early.harvest_at(plot, best, first.age))
-      and every age in expense.age..first.age {
-        early.harvest_at(plot, best, age).cash < expense.rupiah
-      }
+    expense.age < first.age() <= best.harvest.age and every age in expense.age..first.age() {
+      nothing_would_do(plot, best, expense.rupiah, age)
+    }
   }
 
   claim if result is :falls_short(_, none) {
     every age in expense.age..=best.harvest.age {
-      early.harvest_at(plot, best, age).cash < expense.rupiah
+      nothing_would_do(plot, best, expense.rupiah, age)
     }
   }
 
   if expense.age >= best.harvest.age { return :harvest_is_due(best.harvest.net()) }
-  for cut in best.thinnings {
-    if cut.age == expense.age and cut.net() >= expense.rupiah { return :thinning_covers(cut.net()) }
-  }
+  if source_at(plot, best, expense.rupiah, expense.age) is some(source) { return :covered(source) }
 
-  felled = early.harvest_at(plot, best, expense.age)
-  if felled.cash >= expense.rupiah { return :felling_covers(felled) }
+  cash = early.harvest_at(plot, best, expense.age).cash
   for age in expense.age + 1..=best.harvest.age {
-    later = early.harvest_at(plot, best, age)
-    if later.cash >= expense.rupiah { return :falls_short(felled.cash, later) }
+    invariant every tried in expense.age..age {
+      nothing_would_do(plot, best, expense.rupiah, tried)
+    }
+
+    if source_at(plot, best, expense.rupiah, age) is some(later) {
+      return :falls_short(cash, later)
+    }
   }
 
-  :falls_short(felled.cash, none)
+  :falls_short(cash, none)
+}
+
+// Returns the gentlest way to raise this much at this age.
+fn source_at(plot: Plot, best: Schedule, rupiah: Amount, age: Age) -> Source? {
+  claim (result is none) == nothing_would_do(plot, best, rupiah, age)
+
+  for cut in best.thinnings {
+    if cut.age == age and cut.net() >= rupiah { return :thinning(age, cut.net()) }
+  }
+
+  felled = early.harvest_at(plot, best, age)
+  if felled.cash >= rupiah { :felling(felled) } else { none }
 }

@@ -13,15 +13,16 @@ const thinning_cash = 50 * 5 * 7_854
 const harvest_cash = 50 * 10 * 31_416
 
 test "the plot isn't felled for an expense that the year's thinning covers" {
-  expect ask(thinning_cash, 5) == :thinning_covers(thinning_cash)
-  expect ask(thinning_cash + 1, 5) is :felling_covers(EarlyHarvest { age: 5, .. })
-  expect ask(1, 6) is :felling_covers(EarlyHarvest { age: 6, .. })
+  expect ask(thinning_cash, 5) == :covered(:thinning(5, thinning_cash))
+  expect ask(thinning_cash + 1, 5) is :covered(:felling(EarlyHarvest { age: 5, .. }))
+  expect ask(1, 6) is :covered(:felling(EarlyHarvest { age: 6, .. }))
 }
 
 test "an expense that felling can't cover gets the first age that would" {
-  expect ask(2 * thinning_cash, 5) is :felling_covers(_)
-  expect ask(2 * thinning_cash + 1, 5) is :falls_short(3_927_000, some(EarlyHarvest { age: 7, .. }))
-  expect ask(harvest_cash, 5) is :falls_short(_, some(EarlyHarvest { age: 10, .. }))
+  expect ask(2 * thinning_cash, 5) is :covered(:felling(_))
+  expect ask(2 * thinning_cash + 1, 5)
+    is :falls_short(3_927_000, some(:felling(EarlyHarvest { age: 7, .. })))
+  expect ask(harvest_cash, 5) is :falls_short(_, some(:felling(EarlyHarvest { age: 10, .. })))
   expect ask(harvest_cash + 1, 5) is :falls_short(_, none)
 }
 
@@ -32,7 +33,8 @@ test "an expense at or after the planned harvest needs no early felling" {
 test "each of several thinnings meets an expense in its own year, and in no other" {
   best = schedule.follow(plain(), [5, 10, 15].map(age => Choice { age, steps: 5 }), 20)
   (age, rupiah) = each((5, 50 * 5 * 7_854), (10, 25 * 10 * 31_416), (15, 12 * 15 * 70_686))
-  expect answer(plain(), best, Expense { rupiah, age }) == :thinning_covers(rupiah)
-  expect answer(plain(), best, Expense { rupiah: rupiah + 1, age }) is :felling_covers(_)
-  expect answer(plain(), best, Expense { rupiah: 1, age: age + each(-1, 1) }) is :felling_covers(_)
+  expect answer(plain(), best, Expense { rupiah, age }) == :covered(:thinning(age, rupiah))
+  expect answer(plain(), best, Expense { rupiah: rupiah + 1, age }) is :covered(:felling(_))
+  expect answer(plain(), best, Expense { rupiah: 1, age: age + each(-1, 1) })
+    is :covered(:felling(_))
 }

@@ -170,12 +170,19 @@ fn expense_text(plot: Plot, best: Schedule, due: Expense) -> Text {
       "The planned harvest at age {best.harvest.age} comes by then, so keep to the schedule.",
       "It {raises(cash, due)}.",
     ]
-    :thinning_covers(cash) => ["That year's thinning {raises(cash, due)}.", "Keep to the schedule."]
-    :felling_covers(harvest) => [
+    :covered(:thinning(_, cash)) => [
+      "That year's thinning {raises(cash, due)}.",
+      "Keep to the schedule.",
+    ]
+    :covered(:felling(harvest)) => [
       "Felling then {raises(harvest.cash, due)}.",
       "It costs Rp {rounded(harvest.cost)}, against keeping to the schedule.",
     ]
-    :falls_short(cash, some(later)) => [
+    :falls_short(cash, some(:thinning(age, later_cash))) => [
+      "Felling then {raises(cash, due)}.",
+      "The planned thinning at age {age} {raises(later_cash, due)}.",
+    ]
+    :falls_short(cash, some(:felling(later))) => [
       "Felling then {raises(cash, due)}.",
       "Felling first raises enough at age {later.age}, at a cost of Rp {rounded(later.cost)}.",
     ]

@@ -205,19 +205,21 @@ def check_expense(best, fellings, rupiah, age):
         return f"raises Rp {cash} which {verdict}"
 
     *thinnings, harvest = best.cuts
-    thinning_cash = sum(cut.net for cut in thinnings if cut.age == age)
+    thinning_cash = collections.Counter({cut.age: cut.net for cut in thinnings})
     enough = [felling for felling in fellings if felling.age >= age and felling.cash >= rupiah]
     if age >= harvest.age:
         expected = f"The planned harvest at age {harvest.age} comes by then so keep to the schedule."
         expected += f" It {raises(harvest.net)}."
-    elif thinning_cash >= rupiah:
-        expected = f"That year's thinning {raises(thinning_cash)}. Keep to the schedule."
+    elif thinning_cash[age] >= rupiah:
+        expected = f"That year's thinning {raises(thinning_cash[age])}. Keep to the schedule."
     else:
         expected = f"Felling then {raises(fellings[age - 1].cash)}. "
         if not enough:
             expected += "No later felling up to the planned harvest raises enough."
         elif enough[0].age == age:
             expected += "It costs Rp COST against keeping to the schedule."
+        elif (cash := thinning_cash[enough[0].age]) >= rupiah:
+            expected += f"The planned thinning at age {enough[0].age} {raises(cash)}."
         else:
             expected += f"Felling first raises enough at age {enough[0].age} at a cost of Rp COST."
 
@@ -237,6 +239,7 @@ def telling_expenses(best, fellings):
         (middle.cash, middle.age),
         (middle.cash, 1),
         (max(felling.cash for felling in fellings), 1),
+        (best.cuts[0].net, 1),
         (best.cuts[0].net, best.cuts[0].age + 1),
     ]
     return sorted({(max(cash + extra, 1), age) for cash, age in edges for extra in [0, 1]})
@@ -342,6 +345,7 @@ for pattern in [
     "No earlier harvest",
     "The planned harvest",
     "That year's thinning",
+    "The planned thinning",
     "It costs Rp",
     "Felling first raises enough",
     "No later felling",
