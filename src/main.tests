@@ -137,9 +137,11 @@ test "says how to meet a family expense" with scenarios {
       "Felling then raises Rp 7,393,088, which covers the expense.",
       "It costs Rp 656,418, against keeping to the schedule.",
     ]
+
+    // Age 10 isn't the first to raise this much, since age 8 does too.
     expect expense_answer(7_000_000, 9) == [
       "Felling then raises Rp 6,610,570, which is Rp 389,430 short.",
-      "Felling first raises enough at age 10, at a cost of Rp 2,001,042.",
+      "After age 9, felling first raises enough at age 10, at a cost of Rp 2,001,042.",
     ]
     expect expense_answer(Int.max_value(), 1) == [
       "Felling then raises no cash.",
