@@ -188,13 +188,28 @@ def check_income(printed, plot, best, unthinned):
     assert f"felled at age {unthinned.cuts[-1].age} " in lines[-1], unthinned
 
 
+def read_early_table(printed):
+    return [[int(cell) for cell in line.split()] for line in section(printed, "FELLING EARLY")[2:]]
+
+
 def check_early_table(printed, fellings):
-    rows = [[int(cell) for cell in line.split()] for line in section(printed, "FELLING EARLY")[2:]]
+    rows = read_early_table(printed)
     shown = [felling for felling in fellings[:-1] if felling.cash > 0]
     assert [row[:2] for row in rows] == [[felling.age, felling.cash] for felling in shown], shown
     for (_, _, cost, per_hundred), felling in zip(rows, shown):
         assert cost >= 0 and rounds_to(felling.cost, cost), felling
         assert rounds_to(100 * felling.cost / felling.cash, per_hundred), felling
+
+
+def check_agrees_with_table(printed, answer, rupiah, due_age):
+    """Where an answer rules ages out, the report's own table has no felling among them that's enough."""
+    after = re.search(r"After age (\d+)", answer)
+    start = int(after[1]) if after else due_age if "later" in answer else 0
+    enough = [age for age, cash, *_ in read_early_table(printed) if age > start and cash >= rupiah]
+    if first := re.search(r"first raises enough at age (\d+)", answer):
+        assert all(age >= int(first[1]) for age in enough), (rupiah, answer, enough)
+    if "No " in answer:
+        assert not enough, (rupiah, answer, enough)
 
 
 def check_expense(best, fellings, rupiah, age):
@@ -225,6 +240,7 @@ def check_expense(best, fellings, rupiah, age):
 
     printed = run("--expense", str(rupiah), "--at-age", str(age))
     answer = " ".join(section(printed, f"FAMILY EXPENSE of Rp {rupiah:,} at age {age}\n"))
+    check_agrees_with_table(printed, answer, rupiah, age)
     match = re.fullmatch(re.escape(expected).replace("COST", r"(\d+)"), answer)
     assert match, (rupiah, age, expected, answer)
     for cost in match.groups():
@@ -241,6 +257,7 @@ def telling_expenses(best, fellings):
         (max(felling.cash for felling in fellings), 1),
         (best.cuts[0].net, 1),
         (best.cuts[0].net, best.cuts[0].age + 1),
+        (fellings[best.cuts[0].age - 1].cash, best.cuts[0].age + 1),
     ]
     return sorted({(max(cash + extra, 1), age) for cash, age in edges for extra in [0, 1]})
 
