@@ -26,7 +26,7 @@ The report begins with the schedule:
 
     FAMILY EXPENSE of Rp 50,000,000 at age 15
     Felling then raises Rp 46,775,395, which is Rp 3,224,605 short.
-    Felling first raises enough at age 16, at a cost of Rp 48,985,041.
+    After age 15, felling first raises enough at age 16, at a cost of Rp 48,985,041.
 
 A warning comes under the first line if the harvest age is limited by the growth data, if the stand
 outgrows the crowding data, if teak doesn't pay, or if not every schedule was compared. The exit code

@@ -184,7 +184,7 @@ fn expense_text(plot: Plot, best: Schedule, due: Expense) -> Text {
     ]
     :falls_short(cash, some(:felling(later))) => [
       "Felling then {raises(cash, due)}.",
-      "Felling first raises enough at age {later.age}, at a cost of Rp {rounded(later.cost)}.",
+      "After age {due.age}, felling first raises enough at age {later.age}, at a cost of Rp {rounded(later.cost)}.",
     ]
     :falls_short(cash, none) => [
       "Felling then {raises(cash, due)}.",

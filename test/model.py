@@ -236,7 +236,8 @@ def check_expense(best, fellings, rupiah, age):
         elif (cash := thinning_cash[enough[0].age]) >= rupiah:
             expected += f"The planned thinning at age {enough[0].age} {raises(cash)}."
         else:
-            expected += f"Felling first raises enough at age {enough[0].age} at a cost of Rp COST."
+            expected += f"After age {age} felling first raises enough at age {enough[0].age}"
+            expected += " at a cost of Rp COST."
 
     printed = run("--expense", str(rupiah), "--at-age", str(age))
     answer = " ".join(section(printed, f"FAMILY EXPENSE of Rp {rupiah:,} at age {age}\n"))
@@ -364,7 +365,7 @@ for pattern in [
     "That year's thinning",
     "The planned thinning",
     "It costs Rp",
-    "Felling first raises enough",
+    "felling first raises enough",
     "No later felling",
 ]:
     assert any(re.search(pattern, report) for report in reports), pattern
