@@ -101,6 +101,33 @@ test "a stand that outgrows the crowding data is flagged" with scenarios {
   )
 }
 
+// Unthinned, these trees are still growing into their price class when the data ends.
+test "a never-thinned harvest at the end of the growth data is flagged" with scenarios {
+  with_plot(small_plot.replace(`"min_diameter_cm": 10`, `"min_diameter_cm": 25`), () => {
+    printed = run_command("plot.json").stdout
+    expect printed.starts_with("Thin at age 7. Fell at age 14.\n\nSCHEDULE")
+    expect printed.contains("""
+        if never thinned, and felled at age 20    -105,234
+      The never-thinned harvest age is limited by the growth data, so its value may be understated.
+
+      FELLING EARLY
+      """)
+  })
+}
+
+test "a never-thinned stand that outgrows the crowding data is flagged" with scenarios {
+  with_plot(
+    small_plot.replace(`ha": 40, "growth_percent": 0`, `ha": 30, "growth_percent": 50`),
+    () => {
+      printed = run_command("plot.json").stdout
+      expect printed.starts_with("Thin at age 8. Fell at age 12.\n\nSCHEDULE")
+      expect printed.contains(
+        "The never-thinned stand outgrows the crowding data, so its value may be overstated.\n\n"
+      )
+    },
+  )
+}
+
 test "a plot that loses all of its trees doesn't pay" with scenarios {
   with_plot(small_plot.replace(`"loss_percent": 1`, `"loss_percent": 100`), () => {
     printed = run_command("plot.json").stdout
