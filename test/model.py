@@ -169,6 +169,17 @@ def check_warnings(printed, plot, best):
     assert all(words in printed for words in expected), expected
 
 
+def check_data_limits(printed, plot, best, unthinned):
+    """Each schedule that the report values is flagged just where it runs out of data."""
+    above_schedule = printed[: printed.index("SCHEDULE")]
+    below_income = "\n".join(section(printed, "EXPECTED INCOME"))
+    for planting, words in [(best, above_schedule), (unthinned, below_income)]:
+        is_limited = planting.cuts[-1].age == plot["growth"][-1]["age"]
+        is_beyond = planting.peak_basal_area > plot["crowding"][-1]["basal_area_m2_per_ha"]
+        assert ("limited by the growth data" in words) == is_limited, words
+        assert ("crowding data" in words) == is_beyond, words
+
+
 def check_income(printed, plot, best, unthinned):
     sales = sum(cut.sales for cut in best.cuts)
     upkeep = best.cuts[-1].age * plot["costs"]["upkeep_per_year"]
@@ -271,6 +282,7 @@ def compare(plot):
     try:
         check_schedule(printed, plot, best)
         check_warnings(printed, plot, best)
+        check_data_limits(printed, plot, best, unthinned)
         check_income(printed, plot, best, unthinned)
         check_early_table(printed, fellings)
         answers = [check_expense(best, fellings, *due) for due in telling_expenses(best, fellings)]
