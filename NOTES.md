@@ -12,7 +12,8 @@
 ## Rules that must always hold
 1. The trees thinned, lost and finally felled add up exactly to the number planted.
 2. No thinning removes more than the allowed share.
-3. A best harvest age at the end of the growth data is flagged as limited by that data.
+3. A best harvest age at the end of the growth data is flagged as limited by that data, both in the
+   advice and in the never-thinned comparison.
 4. No other way of cutting a trunk would sell for more, and no wood is sold twice.
 5. No allowed schedule gives the land more value than the advised one, unless the report says that
    it couldn't compare them all.

@@ -32,6 +32,9 @@ A warning comes under the first line if the harvest age is limited by the growth
 outgrows the crowding data, if teak doesn't pay, or if not every schedule was compared. The exit code
 is 0 even then. It's 2 for a wrong option or plot file, and 3 if the output couldn't be written.
 
+The income is compared with the best harvest that has no thinnings. A note under it says if that one
+is limited by the growth data, or outgrows the crowding data.
+
 ## The plot file
 Copy [examples/plot.json](examples/plot.json). **Its numbers are made up, so enter local ones.** Money
 is in whole rupiah at today's prices, for the whole plot. A curve's rows are joined by straight lines.

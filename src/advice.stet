@@ -80,15 +80,15 @@ fn best_unthinned(plot: Plot) -> Schedule {
 }
 
 fn warnings_for(plot: Plot, best: Schedule, proposals: [Proposal]) -> List<Warning> {
-  claim result.has(:limited_by_growth_data) == (best.harvest.age == plot.last_age())
-  claim result.has(:beyond_crowding_data) == (best.peak_basal_area > plot.last_basal_area())
+  claim result.has(:limited_by_growth_data) == best.is_limited_by_growth_data(plot)
+  claim result.has(:beyond_crowding_data) == best.outgrows_crowding_data(plot)
   claim result.has(:does_not_pay) == (best.land_value(plot) <= 0.0)
   claim (any warning in result { warning is :search_narrowed(_) })
     == any proposal in proposals { not proposal.is_exact }
 
   var warnings = List<Warning>()
-  if best.harvest.age == plot.last_age() { warnings.push(:limited_by_growth_data) }
-  if best.peak_basal_area > plot.last_basal_area() { warnings.push(:beyond_crowding_data) }
+  if best.is_limited_by_growth_data(plot) { warnings.push(:limited_by_growth_data) }
+  if best.outgrows_crowding_data(plot) { warnings.push(:beyond_crowding_data) }
   if best.land_value(plot) <= 0.0 { warnings.push(:does_not_pay) }
   if proposals.first_where(proposal => not proposal.is_exact) is some(first) {
     warnings.push(:search_narrowed(first.harvest_age - 1))

@@ -137,7 +137,20 @@ fn income_table(plot: Plot, advice: Advice) -> Text {
       rounded(advice.unthinned.land_value(plot)),
     ],
   ]
-  "EXPECTED INCOME, Rp\n{labeled_table(rows)}"
+  "EXPECTED INCOME, Rp\n{labeled_table(rows)}{unthinned_notes(plot, advice.unthinned)}"
+}
+
+fn unthinned_notes(plot: Plot, unthinned: Schedule) -> Text {
+  var notes = ""
+  if unthinned.is_limited_by_growth_data(plot) {
+    notes += "The never-thinned harvest age is limited by the growth data, so its value may be understated.\n"
+  }
+
+  if unthinned.outgrows_crowding_data(plot) {
+    notes += "The never-thinned stand outgrows the crowding data, so its value may be overstated.\n"
+  }
+
+  notes
 }
 
 fn early_table(plot: Plot, best: Schedule) -> Text {

@@ -25,7 +25,7 @@ printed = subprocess.check_output([os.environ["PROGRAM"], "plot.json", *options]
 
 # Nothing crowds these trees and money is nearly free, so all of them should grow to the end.
 assert printed.startswith("Don't thin. Fell at age 200.\n"), printed
-assert "limited by the growth data" in printed, printed
+assert "WARNING: This harvest age is limited by the growth data" in printed, printed
 assert "0 thinned + 0 lost + 1,000,000 felled = 1,000,000 planted" in printed, printed
 
 # Each trunk is a cylinder that's 6 m thick and 60 m long.

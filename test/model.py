@@ -191,7 +191,7 @@ def check_income(printed, plot, best, unthinned):
         best.land_value * plot["discount_percent"] / 100,
         unthinned.land_value,
     ]
-    lines = section(printed, "EXPECTED INCOME")
+    lines = [line for line in section(printed, "EXPECTED INCOME") if "never-thinned" not in line]
     amounts = [int(line.split()[-1]) for line in lines]
     assert amounts[:3] == [sales, costs, sales - costs], (sales, costs)
     for amount, value in zip(amounts[3:], discounted, strict=True):
@@ -367,8 +367,10 @@ for pattern in [
     r"Thin at ages \d+ and \d+\.",
     r"Thin at ages \d+, \d+ and \d+\.",
     r"Fell at age \d+\.\n\nSCHEDULE",
-    "limited by the growth data",
+    "This harvest age is limited by the growth data",
     "the crowding data ends",
+    "never-thinned harvest age is limited",
+    "never-thinned stand outgrows",
     "doesn't pay",
     r"\+ 0 felled",
     "none that sell",
