@@ -16,6 +16,10 @@ pub data Advice {
   warnings: List<Warning>,
 }
 
+spec fn has_no_early_gain(plot: Plot, planned: Schedule) -> Bool {
+  every age in 1..planned.harvest.age { not (early.harvest_at(plot, planned, age).cost < 0.0) }
+}
+
 pub fn advise(plot: Plot, width: Width = search.default_width) -> Advice {
   claim result.best.planted == plot.trees_planted
   claim result.best.max_percent == plot.thinning.max_percent
@@ -39,10 +43,9 @@ pub fn advise(plot: Plot, width: Width = search.default_width) -> Advice {
   claim (any warning in result.warnings { warning is :search_narrowed(_) })
     == any proposal in search.propose(plot, width) { not proposal.is_exact }
 
-  // A family never does better by felling ahead of the advice.
-  claim every age in 1..result.best.harvest.age {
-    not (early.harvest_at(plot, result.best, age).cost < 0.0)
-  }
+  // A family never does better by felling ahead of a harvest that's called the best.
+  claim has_no_early_gain(plot, result.best)
+  claim has_no_early_gain(plot, result.unthinned)
 
   proposals = search.propose(plot, width)
   proposal = proposals.max_by(proposal => {
@@ -59,7 +62,7 @@ fn without_early_gain(plot: Plot, proposal: Proposal) -> Schedule {
   claim result.planted == plot.trees_planted and result.max_percent == plot.thinning.max_percent
   claim result.harvest.age <= plot.last_age()
   claim if schedule.are_allowed(proposal.choices, plot.thinning) { result.keeps_to(plot.thinning) }
-  claim every age in 1..result.harvest.age { not (early.harvest_at(plot, result, age).cost < 0.0) }
+  claim has_no_early_gain(plot, result)
 
   var best = schedule.follow(plot, proposal.choices, proposal.harvest_age)
   for age in reverse 1..best.harvest.age {
