@@ -1,7 +1,7 @@
 // Picks the schedule that gives the land the most value, and says what to be wary of.
 import ./early
 import ./plot { Age, Plot }
-import ./schedule { Schedule }
+import ./schedule { Choice, Schedule }
 import ./search { Proposal, Width }
 
 pub type Warning =
@@ -52,19 +52,20 @@ pub fn advise(plot: Plot, width: Width = search.default_width) -> Advice {
     schedule.follow(plot, proposal.choices, proposal.harvest_age).land_value(plot)
   }) else panic("the growth data has at least one year")
 
-  best = without_early_gain(plot, proposal)
+  best = without_early_gain(plot, proposal.choices, proposal.harvest_age)
   Advice { unthinned: best_unthinned(plot), warnings: warnings_for(plot, best, proposals), best }
 }
 
 // Under a steep discount, the land values of late harvests differ only by rounding, which can favor
 // one that's too late. The cost of felling early is in rupiah of its own year, so it still tells.
-fn without_early_gain(plot: Plot, proposal: Proposal) -> Schedule {
+fn without_early_gain(plot: Plot, choices: [Choice], harvest_age: Age) -> Schedule {
   claim result.planted == plot.trees_planted and result.max_percent == plot.thinning.max_percent
   claim result.harvest.age <= plot.last_age()
-  claim if schedule.are_allowed(proposal.choices, plot.thinning) { result.keeps_to(plot.thinning) }
+  claim result.thinnings.size <= choices.size
+  claim if schedule.are_allowed(choices, plot.thinning) { result.keeps_to(plot.thinning) }
   claim has_no_early_gain(plot, result)
 
-  var best = schedule.follow(plot, proposal.choices, proposal.harvest_age)
+  var best = schedule.follow(plot, choices, harvest_age)
   for age in reverse 1..best.harvest.age {
     invariant every later in age..best.harvest.age {
       not (early.harvest_at(plot, best, later).cost < 0.0)
@@ -78,8 +79,9 @@ fn without_early_gain(plot: Plot, proposal: Proposal) -> Schedule {
 
 fn best_unthinned(plot: Plot) -> Schedule {
   schedules = List.filled_by(plot.last_age(), i => schedule.follow(plot, [], i + 1))
-  schedules.max_by(each_age => each_age.land_value(plot))
+  richest = schedules.max_by(each_age => each_age.land_value(plot))
     else panic("the growth data has at least one year")
+  without_early_gain(plot, [], richest.harvest.age)
 }
 
 fn warnings_for(plot: Plot, best: Schedule, proposals: [Proposal]) -> List<Warning> {

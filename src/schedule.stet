@@ -140,6 +140,7 @@ fn record_cut(plot: Plot, stand: Stand, lost: Trees, trees: Trees) -> Cut {
 pub fn Schedule.felled_at(self, plot: Plot, age: Age) -> Schedule {
   require age <= @harvest.age
   claim result.harvest.age == age and result.choices == @choices
+  claim result.thinnings.size <= @choices.size
   claim if are_allowed(@choices, plot.thinning) { result.keeps_to(plot.thinning) }
 
   follow(plot, @choices, age)
