@@ -49,7 +49,7 @@ is in whole rupiah at today's prices, for the whole plot. A curve's rows are joi
 | `stump_m` | The height that's left in the ground. It's 0 if left out. |
 | `prices` | Each class's `name`, the `min_diameter_cm` of a log's small end, the `lengths_m` that are bought, and the `rupiah_per_m3` after hauling. Diameters and lengths have at most one decimal. |
 | `costs` | `planting`, `upkeep_per_year`, `per_cut` for each thinning or harvest, and `per_tree_cut`. Each is 0 if left out. |
-| `thinning` | `max_percent` is the allowed share of the standing trees. Shares are tried in steps of `step_percent` (10 if left out), at most `max_count` times (3), from `first_age` (1), and at least `min_years_apart` (1). |
+| `thinning` | `max_percent` is the allowed share of the standing trees. Shares are tried in steps of `step_percent` (10 if left out), at most `max_count` times (3), from `first_age` (1), and at least `min_years_apart` (1) from each other. |
 
 ## Loose thinning rules
 Every allowed schedule is compared, as long as there are at most a million (`--search-width`). The
@@ -64,8 +64,8 @@ of the usual width comes within 1% of the best land value, but that's no guarant
 - No thinning removes more than the allowed share of the trees then standing, or clears the plot.
 - The advised thinnings come in order and before the harvest, and keep to `max_count`, `first_age`
   and `min_years_apart`, however narrow the search.
-- The harvest is never past the end of the growth data, and is flagged as limited by that data exactly
-  when it's at the end.
+- The advised harvest is never past the end of the growth data, and is flagged as limited by that data
+  exactly when it's at the end.
 - The other warnings are raised exactly when the stand's peak basal area is past the crowding data,
   the land value is 0 or less, or the search says that it dropped schedules. Working out those three
   is only tested.
@@ -83,6 +83,7 @@ of the usual width comes within 1% of the best land value, but that's no guarant
 **Only tested:**
 - That the schedule is the best one. It's compared with trying every schedule on small generated
   plots.
+- The never-thinned comparison, and the notes under it.
 - Growth, losses, income, and the cash and the cost of felling early.
 - Reading the plot file, and the values of fields that are left out.
 - That the report prints these numbers and flags faithfully.
