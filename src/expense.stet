@@ -13,7 +13,8 @@ pub type DueAge = Int where it > 0, "must be above 0"
 pub type Source = thinning(age: Age, cash: Int) | felling(EarlyHarvest)
 
 pub type Answer =
-  | harvest_is_due(cash: Int)  // The planned harvest comes by then, so nothing is felled early.
+  | harvest_covers(cash: Int)       // The planned harvest comes by then, and raises enough.
+  | harvest_falls_short(cash: Int)  // It comes by then, but raises too little.
   | covered(Source)
   | falls_short(cash: Int, first_enough: Source?)
 
@@ -27,7 +28,7 @@ spec fn Source.age(self) -> Age {
 // What the answer suggests, now or later.
 spec fn Answer.source(self) -> Source? {
   match self {
-    :harvest_is_due(_) => none
+    :harvest_covers(_) | :harvest_falls_short(_) => none
     :covered(source) => source
     :falls_short(_, later) => later
   }
@@ -43,6 +44,7 @@ spec fn nothing_would_do(plot: Plot, best: Schedule, rupiah: Amount, age: Age) -
 
 pub fn answer(plot: Plot, best: Schedule, expense: Expense) -> Answer {
   // The family is never told that too little will do, or of cash that the plot doesn't give.
+  claim if result is :harvest_covers(cash) { cash >= expense.rupiah and cash == best.harvest.net() }
   claim if result.source() is some(:thinning(age, cash)) {
     cash >= expense.rupiah and any cut in best.thinnings { cut.age == age and cut.net() == cash }
   }
@@ -57,8 +59,12 @@ pub fn answer(plot: Plot, best: Schedule, expense: Expense) -> Answer {
   }
 
   // Each answer is for the age when the money is needed.
-  claim (result is :harvest_is_due(_)) == (best.harvest.age <= expense.age)
-  claim if result is :harvest_is_due(cash) { cash == best.harvest.net() }
+  claim (result is :harvest_covers(_) | :harvest_falls_short(_))
+    == (best.harvest.age <= expense.age)
+  claim if result is :harvest_falls_short(cash) {
+    cash < expense.rupiah and cash == best.harvest.net()
+  }
+
   claim if result is :covered(source) { source.age() == expense.age }
   claim if result is :falls_short(cash, _) {
     cash < expense.rupiah and cash == early.harvest_at(plot, best, expense.age).cash
@@ -77,7 +83,11 @@ pub fn answer(plot: Plot, best: Schedule, expense: Expense) -> Answer {
     }
   }
 
-  if expense.age >= best.harvest.age { return :harvest_is_due(best.harvest.net()) }
+  if expense.age >= best.harvest.age {
+    cash = best.harvest.net()
+    return if cash >= expense.rupiah { :harvest_covers(cash) } else { :harvest_falls_short(cash) }
+  }
+
   if source_at(plot, best, expense.rupiah, expense.age) is some(source) { return :covered(source) }
 
   cash = early.harvest_at(plot, best, expense.age).cash

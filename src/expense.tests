@@ -27,7 +27,9 @@ test "an expense that felling can't cover gets the first age that would" {
 }
 
 test "an expense at or after the planned harvest needs no early felling" {
-  expect ask(1, each(10, 11, Int.max_value())) == :harvest_is_due(harvest_cash)
+  age = each(10, 11, Int.max_value())
+  expect ask(each(1, harvest_cash), age) == :harvest_covers(harvest_cash)
+  expect ask(harvest_cash + 1, age) == :harvest_falls_short(harvest_cash)
 }
 
 test "each of several thinnings meets an expense in its own year, and in no other" {

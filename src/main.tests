@@ -175,8 +175,8 @@ test "says how to meet a family expense" with scenarios {
       "No later felling, up to the planned harvest, raises enough.",
     ]
     expect expense_answer(17_000_000, 12) == [
-      "The planned harvest at age 12 comes by then, so keep to the schedule.",
-      "It raises Rp 16,529,413, which is Rp 470,587 short.",
+      "The planned harvest at age 12 raises Rp 16,529,413, which is Rp 470,587 short.",
+      "No later harvest was tried for this expense.",
     ]
   })
 }

@@ -178,10 +178,15 @@ fn early_table(plot: Plot, best: Schedule) -> Text {
 }
 
 fn expense_text(plot: Plot, best: Schedule, due: Expense) -> Text {
-  lines: List<Text> = match expense.answer(plot, best, due) {
-    :harvest_is_due(cash) => [
+  answer = expense.answer(plot, best, due)
+  var lines: List<Text> = match answer {
+    :harvest_covers(cash) => [
       "The planned harvest at age {best.harvest.age} comes by then, so keep to the schedule.",
       "It {raises(cash, due)}.",
+    ]
+    :harvest_falls_short(cash) => [
+      "The planned harvest at age {best.harvest.age} {raises(cash, due)}.",
+      "No later harvest was tried for this expense.",
     ]
     :covered(:thinning(_, cash)) => [
       "That year's thinning {raises(cash, due)}.",
@@ -203,6 +208,10 @@ fn expense_text(plot: Plot, best: Schedule, due: Expense) -> Text {
       "Felling then {raises(cash, due)}.",
       "No later felling, up to the planned harvest, raises enough.",
     ]
+  }
+
+  if answer is :harvest_covers(_) and due.age > best.harvest.age {
+    lines.push("That cash has to be saved until the expense is due.")
   }
 
   "FAMILY EXPENSE of Rp {due.rupiah.with_commas()} at age {due.age}\n{lines.join("\n")}\n"

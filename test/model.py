@@ -223,6 +223,14 @@ def check_agrees_with_table(printed, answer, rupiah, due_age):
         assert not enough, (rupiah, answer, enough)
 
 
+def check_agrees_with_schedule(printed, answer, rupiah, due_age):
+    """The report's own schedule bears out what an answer says of the planned cuts."""
+    cuts = read_cuts(printed)
+    if "keep to the schedule" in answer.lower():
+        named = [cut for cut in cuts if cut.age <= due_age][-1]
+        assert named.net >= rupiah, (rupiah, answer, named)
+
+
 def check_expense(best, fellings, rupiah, age):
     def raises(cash):
         if cash <= 0:
@@ -233,9 +241,14 @@ def check_expense(best, fellings, rupiah, age):
     *thinnings, harvest = best.cuts
     thinning_cash = collections.Counter({cut.age: cut.net for cut in thinnings})
     enough = [felling for felling in fellings if felling.age >= age and felling.cash >= rupiah]
-    if age >= harvest.age:
+    if age >= harvest.age and harvest.net < rupiah:
+        expected = f"The planned harvest at age {harvest.age} {raises(harvest.net)}."
+        expected += " No later harvest was tried for this expense."
+    elif age >= harvest.age:
         expected = f"The planned harvest at age {harvest.age} comes by then so keep to the schedule."
         expected += f" It {raises(harvest.net)}."
+        if age > harvest.age:
+            expected += " That cash has to be saved until the expense is due."
     elif thinning_cash[age] >= rupiah:
         expected = f"That year's thinning {raises(thinning_cash[age])}. Keep to the schedule."
     else:
@@ -253,6 +266,7 @@ def check_expense(best, fellings, rupiah, age):
     printed = run("--expense", str(rupiah), "--at-age", str(age))
     answer = " ".join(section(printed, f"FAMILY EXPENSE of Rp {rupiah:,} at age {age}\n"))
     check_agrees_with_table(printed, answer, rupiah, age)
+    check_agrees_with_schedule(printed, answer, rupiah, age)
     match = re.fullmatch(re.escape(expected).replace("COST", r"(\d+)"), answer)
     assert match, (rupiah, age, expected, answer)
     for cost in match.groups():
@@ -267,6 +281,7 @@ def telling_expenses(best, fellings):
         (middle.cash, middle.age),
         (middle.cash, 1),
         (max(felling.cash for felling in fellings), 1),
+        (best.cuts[-1].net, best.cuts[-1].age + 1),
         (best.cuts[0].net, 1),
         (best.cuts[0].net, best.cuts[0].age + 1),
         (fellings[best.cuts[0].age - 1].cash, best.cuts[0].age + 1),
@@ -375,7 +390,10 @@ for pattern in [
     r"\+ 0 felled",
     "none that sell",
     "No earlier harvest",
-    "The planned harvest",
+    "comes by then",
+    "has to be saved",
+    r"short\. No later harvest was tried",
+    r"no cash\. No later harvest was tried",
     "That year's thinning",
     "The planned thinning",
     "It costs Rp",
