@@ -10,7 +10,12 @@ pub type Amount = Int where it > 0, "must be above 0"
 pub type DueAge = Int where it > 0, "must be above 0"
 
 // A way to raise money in one year.
-pub type Source = thinning(age: Age, cash: Int) | felling(EarlyHarvest)
+pub type Source =
+  | thinning(age: Age, cash: Int)
+  | felling(EarlyHarvest, wait: Wait?)  // There's no wait if this is the planned harvest itself.
+
+// How long a family would wait for a planned cut that raises enough, in place of felling early.
+pub type Wait = until_thinning(age: Age, cash: Int) | until_harvest(cash: Int) | in_vain
 
 pub type Answer =
   | harvest_covers(cash: Int)       // The planned harvest comes by then, and raises enough.
@@ -21,7 +26,7 @@ pub type Answer =
 spec fn Source.age(self) -> Age {
   match self {
     :thinning(age, _) => age
-    :felling(harvest) => harvest.age
+    :felling(harvest, _) => harvest.age
   }
 }
 
@@ -42,6 +47,27 @@ spec fn nothing_would_do(plot: Plot, best: Schedule, rupiah: Amount, age: Age) -
   not thinning_would_do(best, rupiah, age) and early.harvest_at(plot, best, age).cash < rupiah
 }
 
+spec fn later_thinnings_fall_short(best: Schedule, expense: Expense, until: Age) -> Bool {
+  every cut in best.thinnings {
+    if expense.age < cut.age < until { cut.net() < expense.rupiah }
+  }
+}
+
+// Whether this is the first planned cut after the expense that covers it alone, or there is none.
+spec fn Wait.is_shortest(self, best: Schedule, expense: Expense) -> Bool {
+  match self {
+    :until_thinning(age, cash) => expense.age < age
+      and cash >= expense.rupiah
+      and (any cut in best.thinnings { cut.age == age and cut.net() == cash })
+      and later_thinnings_fall_short(best, expense, age)
+    :until_harvest(cash) => cash >= expense.rupiah
+      and cash == best.harvest.net()
+      and later_thinnings_fall_short(best, expense, best.harvest.age)
+    :in_vain => best.harvest.net() < expense.rupiah
+      and later_thinnings_fall_short(best, expense, best.harvest.age)
+  }
+}
+
 pub fn answer(plot: Plot, best: Schedule, expense: Expense) -> Answer {
   // The family is never told that too little will do, or of cash that the plot doesn't give.
   claim if result is :harvest_covers(cash) { cash >= expense.rupiah and cash == best.harvest.net() }
@@ -49,14 +75,21 @@ pub fn answer(plot: Plot, best: Schedule, expense: Expense) -> Answer {
     cash >= expense.rupiah and any cut in best.thinnings { cut.age == age and cut.net() == cash }
   }
 
-  claim if result.source() is some(:felling(harvest)) {
+  claim if result.source() is some(:felling(harvest, _)) {
     harvest.cash >= expense.rupiah and identical(harvest, early.harvest_at(plot, best, harvest.age))
   }
 
   // The family is never told to give up the plot in a year whose thinning would do.
-  claim if result.source() is some(:felling(harvest)) {
+  claim if result.source() is some(:felling(harvest, _)) {
     not thinning_would_do(best, expense.rupiah, harvest.age)
   }
+
+  // The family is never offered an early felling without being told whether waiting would do.
+  claim if result.source() is some(:felling(harvest, wait)) {
+    (wait is not none) == (harvest.age < best.harvest.age)
+  }
+
+  claim if result.source() is some(:felling(_, some(wait))) { wait.is_shortest(best, expense) }
 
   // Each answer is for the age when the money is needed.
   claim (result is :harvest_covers(_) | :harvest_falls_short(_))
@@ -88,7 +121,7 @@ pub fn answer(plot: Plot, best: Schedule, expense: Expense) -> Answer {
     return if cash >= expense.rupiah { :harvest_covers(cash) } else { :harvest_falls_short(cash) }
   }
 
-  if source_at(plot, best, expense.rupiah, expense.age) is some(source) { return :covered(source) }
+  if source_at(plot, best, expense, expense.age) is some(source) { return :covered(source) }
 
   cash = early.harvest_at(plot, best, expense.age).cash
   for age in expense.age + 1..=best.harvest.age {
@@ -96,22 +129,34 @@ pub fn answer(plot: Plot, best: Schedule, expense: Expense) -> Answer {
       nothing_would_do(plot, best, expense.rupiah, tried)
     }
 
-    if source_at(plot, best, expense.rupiah, age) is some(later) {
-      return :falls_short(cash, later)
-    }
+    if source_at(plot, best, expense, age) is some(later) { return :falls_short(cash, later) }
   }
 
   :falls_short(cash, none)
 }
 
-// Returns the gentlest way to raise this much at this age.
-fn source_at(plot: Plot, best: Schedule, rupiah: Amount, age: Age) -> Source? {
-  claim (result is none) == nothing_would_do(plot, best, rupiah, age)
+// Returns the gentlest way to raise enough at this age.
+fn source_at(plot: Plot, best: Schedule, expense: Expense, age: Age) -> Source? {
+  claim (result is none) == nothing_would_do(plot, best, expense.rupiah, age)
 
   for cut in best.thinnings {
-    if cut.age == age and cut.net() >= rupiah { return :thinning(age, cut.net()) }
+    if cut.age == age and cut.net() >= expense.rupiah { return :thinning(age, cut.net()) }
   }
 
   felled = early.harvest_at(plot, best, age)
-  if felled.cash >= rupiah { :felling(felled) } else { none }
+  if felled.cash < expense.rupiah { return none }
+  :felling(felled, if age < best.harvest.age { shortest_wait(best, expense) } else { none })
+}
+
+fn shortest_wait(best: Schedule, expense: Expense) -> Wait {
+  claim result.is_shortest(best, expense)
+
+  for cut in best.thinnings {
+    if cut.age > expense.age and cut.net() >= expense.rupiah {
+      return :until_thinning(cut.age, cut.net())
+    }
+  }
+
+  cash = best.harvest.net()
+  if cash >= expense.rupiah { :until_harvest(cash) } else { :in_vain }
 }

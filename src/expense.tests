@@ -14,15 +14,15 @@ const harvest_cash = 50 * 10 * 31_416
 
 test "the plot isn't felled for an expense that the year's thinning covers" {
   expect ask(thinning_cash, 5) == :covered(:thinning(5, thinning_cash))
-  expect ask(thinning_cash + 1, 5) is :covered(:felling(EarlyHarvest { age: 5, .. }))
-  expect ask(1, 6) is :covered(:felling(EarlyHarvest { age: 6, .. }))
+  expect ask(thinning_cash + 1, 5) is :covered(:felling(EarlyHarvest { age: 5, .. }, _))
+  expect ask(1, 6) is :covered(:felling(EarlyHarvest { age: 6, .. }, _))
 }
 
 test "an expense that felling can't cover gets the first age that would" {
-  expect ask(2 * thinning_cash, 5) is :covered(:felling(_))
+  expect ask(2 * thinning_cash, 5) is :covered(:felling(_, _))
   expect ask(2 * thinning_cash + 1, 5)
-    is :falls_short(3_927_000, some(:felling(EarlyHarvest { age: 7, .. })))
-  expect ask(harvest_cash, 5) is :falls_short(_, some(:felling(EarlyHarvest { age: 10, .. })))
+    is :falls_short(3_927_000, some(:felling(EarlyHarvest { age: 7, .. }, _)))
+  expect ask(harvest_cash, 5) is :falls_short(_, some(:felling(EarlyHarvest { age: 10, .. }, _)))
   expect ask(harvest_cash + 1, 5) is :falls_short(_, none)
 }
 
@@ -36,7 +36,18 @@ test "each of several thinnings meets an expense in its own year, and in no othe
   best = schedule.follow(plain(), [5, 10, 15].map(age => Choice { age, steps: 5 }), 20)
   (age, rupiah) = each((5, 50 * 5 * 7_854), (10, 25 * 10 * 31_416), (15, 12 * 15 * 70_686))
   expect answer(plain(), best, Expense { rupiah, age }) == :covered(:thinning(age, rupiah))
-  expect answer(plain(), best, Expense { rupiah: rupiah + 1, age }) is :covered(:felling(_))
+  expect answer(plain(), best, Expense { rupiah: rupiah + 1, age }) is :covered(:felling(_, _))
   expect answer(plain(), best, Expense { rupiah: 1, age: age + each(-1, 1) })
-    is :covered(:felling(_))
+    is :covered(:felling(_, _))
+}
+
+test "an early felling comes with the first later cut that's enough by itself" {
+  expect ask(1, 4) is :covered(:felling(_, some(:until_thinning(5, _))))
+  expect ask(thinning_cash, 4) is :covered(:felling(_, some(:until_thinning(5, _))))
+  expect ask(thinning_cash, 1) is :falls_short(_, some(:felling(_, some(:until_thinning(5, _)))))
+  expect ask(thinning_cash + 1, each(4, 5)) is :covered(:felling(_, some(:until_harvest(_))))
+}
+
+test "a family can't wait for a thinning that's past" {
+  expect ask(1, each(6, 9)) is :covered(:felling(_, some(:until_harvest(_))))
 }

@@ -163,12 +163,14 @@ test "says how to meet a family expense" with scenarios {
     expect expense_answer(7_000_000, 8) == [
       "Felling then raises Rp 7,393,088, which covers the expense.",
       "It costs Rp 656,418, against keeping to the schedule.",
+      "If it can wait, the planned harvest at age 12 raises Rp 16,529,413, with no early felling.",
     ]
 
     // Age 10 isn't the first to raise this much, since age 8 does too.
     expect expense_answer(7_000_000, 9) == [
       "Felling then raises Rp 6,610,570, which is Rp 389,430 short.",
       "After age 9, felling first raises enough at age 10, at a cost of Rp 2,001,042.",
+      "If it can wait, the planned harvest at age 12 raises Rp 16,529,413, with no early felling.",
     ]
     expect expense_answer(Int.max_value(), 1) == [
       "Felling then raises no cash.",

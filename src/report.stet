@@ -2,7 +2,7 @@
 import unicode
 import ./advice { Advice, Warning }
 import ./early
-import ./expense { Expense }
+import ./expense { Expense, Wait }
 import ./money
 import ./plot { Plot, Tenths }
 import ./schedule { Cut, Schedule }
@@ -192,7 +192,7 @@ fn expense_text(plot: Plot, best: Schedule, due: Expense) -> Text {
       "That year's thinning {raises(cash, due)}.",
       "Keep to the schedule.",
     ]
-    :covered(:felling(harvest)) => [
+    :covered(:felling(harvest, _)) => [
       "Felling then {raises(harvest.cash, due)}.",
       "It costs Rp {rounded(harvest.cost)}, against keeping to the schedule.",
     ]
@@ -200,7 +200,7 @@ fn expense_text(plot: Plot, best: Schedule, due: Expense) -> Text {
       "Felling then {raises(cash, due)}.",
       "The planned thinning at age {age} {raises(later_cash, due)}.",
     ]
-    :falls_short(cash, some(:felling(later))) => [
+    :falls_short(cash, some(:felling(later, _))) => [
       "Felling then {raises(cash, due)}.",
       "After age {due.age}, felling first raises enough at age {later.age}, at a cost of Rp {rounded(later.cost)}.",
     ]
@@ -214,7 +214,21 @@ fn expense_text(plot: Plot, best: Schedule, due: Expense) -> Text {
     lines.push("That cash has to be saved until the expense is due.")
   }
 
+  if answer is :covered(:felling(_, some(wait))) | :falls_short(_, some(:felling(_, some(wait)))) {
+    lines.push(wait_text(best, wait))
+  }
+
   "FAMILY EXPENSE of Rp {due.rupiah.with_commas()} at age {due.age}\n{lines.join("\n")}\n"
+}
+
+fn wait_text(best: Schedule, wait: Wait) -> Text {
+  (work, cut_age, rupiah) = match wait {
+    :until_thinning(age, cash) => ("thinning", age, cash)
+    :until_harvest(cash) => ("harvest", best.harvest.age, cash)
+    :in_vain => return "No later planned thinning or harvest raises enough."
+  }
+
+  "If it can wait, the planned {work} at age {cut_age} raises Rp {rupiah.with_commas()}, with no early felling."
 }
 
 fn raises(cash: Int, due: Expense) -> Text {

@@ -1,5 +1,5 @@
 import ./cutting { Log }
-import ./plot { Costs }
+import ./plot { Costs, GrowthRow }
 import ./samples { plain }
 import ./schedule { Choice }
 import ./trunk { Timber }
@@ -39,6 +39,55 @@ fn example_answer(rupiah: Int, due_age: Int) -> List<Text> {
   plot = samples.example()
   best = schedule.follow(plot, [10, 13, 21].map(age => Choice { age, steps: 4 }), 30)
   answer_lines(plot, best, rupiah, due_age)
+}
+
+test "a family that could fell now is told of the first thinning that would pay" {
+  (rupiah, age, cash) = each(
+    (20_000_000, 13, "20,179,080"),
+    (20_179_080, 13, "20,179,080"),
+    (20_179_081, 21, "59,595,962"),
+  )
+  expect example_answer(rupiah, 12) == [
+    "Felling then raises Rp 42,954,864, which covers the expense.",
+    "It costs Rp 38,389,044, against keeping to the schedule.",
+    "If it can wait, the planned thinning at age {age} raises Rp {cash}, with no early felling.",
+  ]
+}
+
+test "a family that could fell later is told of the harvest, if no one thinning would pay" {
+  wait =
+    "If it can wait, the planned harvest at age 30 raises Rp 238,185,264, with no early felling."
+  expect example_answer(60_000_000, 15) == [
+    "Felling then raises Rp 46,775,395, which is Rp 13,224,605 short.",
+    "After age 15, felling first raises enough at age 17, at a cost of Rp 25,800,300.",
+    wait,
+  ]
+
+  // The thinnings at 13 and 21 would be enough together.
+  expect example_answer(60_000_000, 12)[2] == wait
+}
+
+// This is the schedule that's advised for the example when its growth data ends at age 26.
+test "a family is told when no later planned cut would pay" {
+  example = samples.example()
+  growth = example.growth[..5] + [GrowthRow { age: 26, diameter_cm: 37.2, height_m: 22.8 }]
+  plot = Plot { ..example, growth }
+  choices = [(10, 4), (13, 3), (19, 3)].map(((age, steps)) => Choice { age, steps })
+  best = schedule.follow(plot, choices, 21)
+  in_vain = "No later planned thinning or harvest raises enough."
+  expect answer_lines(plot, best, 125_000_000, 19) == [
+    "Felling then raises Rp 129,207,600, which covers the expense.",
+    "It costs Rp 8,213,639, against keeping to the schedule.",
+    in_vain,
+  ]
+  expect answer_lines(plot, best, 125_000_000, 18)[2] == in_vain
+}
+
+test "there's nothing to wait for if the felling that's named is the planned harvest" {
+  expect example_answer(230_000_000, 28) == [
+    "Felling then raises Rp 164,990,050, which is Rp 65,009,950 short.",
+    "After age 28, felling first raises enough at age 30, at a cost of Rp 0.",
+  ]
 }
 
 test "a family isn't told to keep to a harvest that leaves it short" {

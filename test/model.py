@@ -215,11 +215,11 @@ def check_early_table(printed, fellings):
 def check_agrees_with_table(printed, answer, rupiah, due_age):
     """Where an answer rules ages out, the report's own table has no felling among them that's enough."""
     after = re.search(r"After age (\d+)", answer)
-    start = int(after[1]) if after else due_age if "later" in answer else 0
+    start = int(after[1]) if after else due_age if "later felling" in answer else 0
     enough = [age for age, cash, *_ in read_early_table(printed) if age > start and cash >= rupiah]
     if first := re.search(r"first raises enough at age (\d+)", answer):
         assert all(age >= int(first[1]) for age in enough), (rupiah, answer, enough)
-    if "No " in answer:
+    if "No later felling" in answer:
         assert not enough, (rupiah, answer, enough)
 
 
@@ -230,6 +230,13 @@ def check_agrees_with_schedule(printed, answer, rupiah, due_age):
         named = [cut for cut in cuts if cut.age <= due_age][-1]
         assert named.net >= rupiah, (rupiah, answer, named)
 
+    later = re.search(r"felling first raises enough at age (\d+)", answer)
+    if "It costs" in answer or later and int(later[1]) < cuts[-1].age:
+        enough = [cut.age for cut in cuts if cut.age > due_age and cut.net >= rupiah]
+        told = re.findall(r"If it can wait the planned \w+ at age (\d+)", answer)
+        assert [int(age) for age in told] == enough[:1], (rupiah, answer, enough)
+        assert ("No later planned" in answer) == (not enough), (rupiah, answer, enough)
+
 
 def check_expense(best, fellings, rupiah, age):
     def raises(cash):
@@ -237,6 +244,13 @@ def check_expense(best, fellings, rupiah, age):
             return "raises no cash"
         verdict = "covers the expense" if cash >= rupiah else f"is Rp {rupiah - cash} short"
         return f"raises Rp {cash} which {verdict}"
+
+    def if_it_can_wait():
+        for cut in best.cuts:
+            if cut.age > age and cut.net >= rupiah:
+                named = f"planned {'harvest' if cut is harvest else 'thinning'} at age {cut.age}"
+                return f"If it can wait the {named} raises Rp {cut.net} with no early felling."
+        return "No later planned thinning or harvest raises enough."
 
     *thinnings, harvest = best.cuts
     thinning_cash = collections.Counter({cut.age: cut.net for cut in thinnings})
@@ -256,12 +270,14 @@ def check_expense(best, fellings, rupiah, age):
         if not enough:
             expected += "No later felling up to the planned harvest raises enough."
         elif enough[0].age == age:
-            expected += "It costs Rp COST against keeping to the schedule."
+            expected += f"It costs Rp COST against keeping to the schedule. {if_it_can_wait()}"
         elif (cash := thinning_cash[enough[0].age]) >= rupiah:
             expected += f"The planned thinning at age {enough[0].age} {raises(cash)}."
         else:
             expected += f"After age {age} felling first raises enough at age {enough[0].age}"
             expected += " at a cost of Rp COST."
+            if enough[0].age < harvest.age:
+                expected += f" {if_it_can_wait()}"
 
     printed = run("--expense", str(rupiah), "--at-age", str(age))
     answer = " ".join(section(printed, f"FAMILY EXPENSE of Rp {rupiah:,} at age {age}\n"))
@@ -277,7 +293,7 @@ def check_expense(best, fellings, rupiah, age):
 def telling_expenses(best, fellings):
     """Returns amounts and ages on both sides of where the answer changes."""
     middle = fellings[len(fellings) // 2]
-    edges = [(cut.net, cut.age) for cut in best.cuts] + [
+    edges = [(cut.net, age) for cut in best.cuts for age in [cut.age - 1, cut.age] if age > 0] + [
         (middle.cash, middle.age),
         (middle.cash, 1),
         (max(felling.cash for felling in fellings), 1),
@@ -399,5 +415,11 @@ for pattern in [
     "It costs Rp",
     "felling first raises enough",
     "No later felling",
+    r"schedule\. If it can wait the planned thinning",
+    r"schedule\. If it can wait the planned harvest",
+    r"schedule\. No later planned",
+    r"\d\. If it can wait the planned thinning",
+    r"\d\. If it can wait the planned harvest",
+    r"\d\. No later planned",
 ]:
     assert any(re.search(pattern, report) for report in reports), pattern
