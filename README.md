@@ -27,10 +27,21 @@ The report begins with the schedule:
     FAMILY EXPENSE of Rp 50,000,000 at age 15
     Felling then raises Rp 46,775,395, which is Rp 3,224,605 short.
     After age 15, felling first raises enough at age 16, at a cost of Rp 48,985,041.
+    If it can wait, the planned thinning at age 21 raises Rp 59,595,962, with no early felling.
+
+Whenever an early felling is offered, the last line names the first later planned cut that would cover
+the expense by itself, or says that there's none. An expense at or after the planned harvest is compared
+with that harvest's cash. The family is told to keep to the schedule only if that's enough, and to save
+it if the expense comes in a later year.
 
 A warning comes under the first line if the harvest age is limited by the growth data, if the stand
 outgrows the crowding data, if teak doesn't pay, or if not every schedule was compared. The exit code
 is 0 even then. It's 2 for a wrong option or plot file, and 3 if the output couldn't be written.
+
+Only a harvest at the very end of the growth data is flagged, and the data can't tell what lies beyond
+it. **With no flag, an age past the data may still be better,** once trunks reach a dearer price class.
+With the example's data cut off at age 26, the advice is to fell at 21 with no warning, though the full
+data's harvest at 30 makes the land worth 5% more.
 
 The income is compared with the best harvest that has no thinnings. A note under it says if that one
 is limited by the growth data, or outgrows the crowding data.
@@ -77,6 +88,12 @@ of the usual width comes within 1% of the best land value, but that's no guarant
   otherwise by felling in that year if that's enough. If neither is, the answer names the first later
   age, up to the planned harvest, at which one of them is enough, and again prefers the thinning. It
   names none only if there is none. Working out the cash is only tested.
+- Every early felling that's offered for an expense comes with the first planned cut after the
+  expense's age whose own cash is enough, or with the word that there's none, which is given only if
+  there is none. The planned harvest itself comes with neither. Printing that line is only tested.
+- A planned thinning or harvest is said to cover an expense only if its cash is enough. An expense at
+  or after the harvest is called short exactly when the harvest's cash is too little. The wording,
+  including "keep to the schedule" and the reminder to save, is only tested.
 - The cost of felling at any age before the advised harvest is never negative, since the harvest is
   brought forward wherever it would be. Working out that cost is only tested.
 
