@@ -4,22 +4,23 @@
 None.
 
 ## Rules that must always hold
-1. The trees thinned, lost and finally felled add up exactly to the number planted.
-2. No thinning removes more than the allowed share of the trees standing just before it.
-3. A best harvest age at the end of the growth data is flagged as limited by that data, both in the
-   advice and in the never-thinned comparison.
+1. The trees thinned, lost and finally felled, past and future, add up exactly to the number planted.
+2. No advised thinning removes more than the allowed share of the trees standing just before it.
+3. A best harvest age at the end of the growth data is flagged as limited by that data: in the
+   advice, in the never-thinned comparison and in the next planting.
 4. No other way of cutting a trunk would sell for more, and no wood is sold twice.
-5. No allowed schedule gives the land more value than the advised one, unless the report says that
-   it couldn't compare them all.
+5. No allowed schedule gives the land more value than the advised one, and on a standing plot no
+   allowed plan is worth more today, unless the report says that it couldn't compare them all.
 6. Felling early is never shown as a gain.
 7. The advised thinnings come in order and before the harvest, and keep to `max_count`, `first_age`
-   and `min_years_apart`.
+   and `min_years_apart`, counting those already made.
 8. A family is never told that too little cash will do, to fell the plot in a year whose thinning
    would cover the expense, or that no later felling up to the harvest will do when one would.
 9. A family is never offered an early felling for an expense without being told of the first later
    planned cut that would cover it, or that there is none.
 10. A family is never told to keep to the schedule for an expense when the cut that's named raises too
     little.
+11. No cut is advised for a past year.
 
 ## Other rules that a user would notice
 - Ages are whole years. A year's growth and losses follow from the basal area that it starts with,
@@ -42,10 +43,19 @@ None.
   Even so, neither the advised nor the never-thinned harvest is later than an age at which felling
   would be a gain.
 - The land is replanted at once and forever, even where that loses money. The report then warns.
-- Felling early is a surprise. The family has followed the best schedule so far, fells the whole plot
-  once, and replants on the best schedule. The cost is what waiting was worth, less what felling gives,
-  both in rupiah of that year.
-- The table of early harvests leaves out the ages at which felling would raise no cash.
+- Standing trees grow on from their measured diameter, even if it's above the growth curve's, and have
+  the curve's height. Their carried fraction of a lost tree starts afresh, as at planting.
+- Past thinnings don't lift `first_age`, and one that was made today rules out another today.
+- A standing plot's warning and never-thinned note on crowding go by the years still to be grown. So
+  trees that are cut today don't count, however crowded they are.
+- The warning that teak doesn't pay goes by the land value, whatever the standing trees are worth.
+- If schedules were dropped for the standing trees or the next planting, that warning comes once, with
+  the lower age. That age can be before today's.
+- Felling early is a surprise. The family has followed the advice until then, fells the whole plot
+  once, and replants on the best schedule from bare land. The cost is what waiting was worth, less what
+  felling gives, both in rupiah of that year.
+- The table of early harvests leaves out the ages at which felling would raise no cash. On a standing
+  plot it starts at today's age, and the section is left out if the plan is to fell today.
 - An expense before the harvest is met by that year's planned thinning if that's enough, and otherwise
   by felling the whole plot. Income from earlier thinnings is taken to be spent, and no extra thinning
   is offered. An expense is a surprise, so no year before it is offered either.
@@ -55,6 +65,7 @@ None.
 - An expense at or after the planned harvest is compared with that harvest's cash alone. If it's too
   little, the answer says so, and that no later harvest was tried. If it's enough and the expense comes
   in a later year, the answer says that the cash has to be saved.
+- `"standing": null` means bare land, as if it were left out.
 - A plot file with an unknown name is refused. So is one beyond 200 years, 300 cm, 60 m, a million
   trees, 10,000 ha, Rp 1 billion for a m3 or a tree, or Rp 1 trillion for any other cost. The discount
   rate is 0.01% to 100%, and the allowed share is a whole percent up to 99.
