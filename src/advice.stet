@@ -17,7 +17,9 @@ pub data Advice {
 }
 
 spec fn has_no_early_gain(plot: Plot, planned: Schedule) -> Bool {
-  every age in 1..planned.harvest.age { not (early.harvest_at(plot, planned, age).cost < 0.0) }
+  every age in 1..planned.harvest.age {
+    not (early.harvest_at(plot, planned, planned.land_value(plot), age).cost < 0.0)
+  }
 }
 
 pub fn advise(plot: Plot, width: Width = search.default_width) -> Advice {
@@ -68,10 +70,12 @@ fn without_early_gain(plot: Plot, choices: [Choice], harvest_age: Age) -> Schedu
   var best = schedule.follow(plot, choices, harvest_age)
   for age in reverse 1..best.harvest.age {
     invariant every later in age..best.harvest.age {
-      not (early.harvest_at(plot, best, later).cost < 0.0)
+      not (early.harvest_at(plot, best, best.land_value(plot), later).cost < 0.0)
     }
 
-    if early.harvest_at(plot, best, age).cost < 0.0 { best = best.felled_at(plot, age) }
+    if early.harvest_at(plot, best, best.land_value(plot), age).cost < 0.0 {
+      best = best.felled_at(plot, age)
+    }
   }
 
   best

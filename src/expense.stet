@@ -43,8 +43,15 @@ spec fn thinning_would_do(best: Schedule, rupiah: Amount, age: Int) -> Bool {
   any cut in best.thinnings { cut.age == age and cut.net() >= rupiah }
 }
 
-spec fn nothing_would_do(plot: Plot, best: Schedule, rupiah: Amount, age: Age) -> Bool {
-  not thinning_would_do(best, rupiah, age) and early.harvest_at(plot, best, age).cash < rupiah
+spec fn nothing_would_do(
+  plot: Plot,
+  best: Schedule,
+  land_value: F64,
+  rupiah: Amount,
+  age: Age,
+) -> Bool {
+  not thinning_would_do(best, rupiah, age)
+    and early.harvest_at(plot, best, land_value, age).cash < rupiah
 }
 
 spec fn later_thinnings_fall_short(best: Schedule, expense: Expense, until: Age) -> Bool {
@@ -68,7 +75,7 @@ spec fn Wait.is_shortest(self, best: Schedule, expense: Expense) -> Bool {
   }
 }
 
-pub fn answer(plot: Plot, best: Schedule, expense: Expense) -> Answer {
+pub fn answer(plot: Plot, best: Schedule, land_value: F64, expense: Expense) -> Answer {
   // The family is never told that too little will do, or of cash that the plot doesn't give.
   claim if result is :harvest_covers(cash) { cash >= expense.rupiah and cash == best.harvest.net() }
   claim if result.source() is some(:thinning(age, cash)) {
@@ -76,7 +83,8 @@ pub fn answer(plot: Plot, best: Schedule, expense: Expense) -> Answer {
   }
 
   claim if result.source() is some(:felling(harvest, _)) {
-    harvest.cash >= expense.rupiah and identical(harvest, early.harvest_at(plot, best, harvest.age))
+    harvest.cash >= expense.rupiah
+      and identical(harvest, early.harvest_at(plot, best, land_value, harvest.age))
   }
 
   // The family is never told to give up the plot in a year whose thinning would do.
@@ -100,19 +108,19 @@ pub fn answer(plot: Plot, best: Schedule, expense: Expense) -> Answer {
 
   claim if result is :covered(source) { source.age() == expense.age }
   claim if result is :falls_short(cash, _) {
-    cash < expense.rupiah and cash == early.harvest_at(plot, best, expense.age).cash
+    cash < expense.rupiah and cash == early.harvest_at(plot, best, land_value, expense.age).cash
   }
 
   // A family that falls short is given the first later age that raises enough, if there is one.
   claim if result is :falls_short(_, some(first)) {
     expense.age < first.age() <= best.harvest.age and every age in expense.age..first.age() {
-      nothing_would_do(plot, best, expense.rupiah, age)
+      nothing_would_do(plot, best, land_value, expense.rupiah, age)
     }
   }
 
   claim if result is :falls_short(_, none) {
     every age in expense.age..=best.harvest.age {
-      nothing_would_do(plot, best, expense.rupiah, age)
+      nothing_would_do(plot, best, land_value, expense.rupiah, age)
     }
   }
 
@@ -121,29 +129,33 @@ pub fn answer(plot: Plot, best: Schedule, expense: Expense) -> Answer {
     return if cash >= expense.rupiah { :harvest_covers(cash) } else { :harvest_falls_short(cash) }
   }
 
-  if source_at(plot, best, expense, expense.age) is some(source) { return :covered(source) }
+  if source_at(plot, best, land_value, expense, expense.age) is some(source) {
+    return :covered(source)
+  }
 
-  cash = early.harvest_at(plot, best, expense.age).cash
+  cash = early.harvest_at(plot, best, land_value, expense.age).cash
   for age in expense.age + 1..=best.harvest.age {
     invariant every tried in expense.age..age {
-      nothing_would_do(plot, best, expense.rupiah, tried)
+      nothing_would_do(plot, best, land_value, expense.rupiah, tried)
     }
 
-    if source_at(plot, best, expense, age) is some(later) { return :falls_short(cash, later) }
+    if source_at(plot, best, land_value, expense, age) is some(later) {
+      return :falls_short(cash, later)
+    }
   }
 
   :falls_short(cash, none)
 }
 
 // Returns the gentlest way to raise enough at this age.
-fn source_at(plot: Plot, best: Schedule, expense: Expense, age: Age) -> Source? {
-  claim (result is none) == nothing_would_do(plot, best, expense.rupiah, age)
+fn source_at(plot: Plot, best: Schedule, land_value: F64, expense: Expense, age: Age) -> Source? {
+  claim (result is none) == nothing_would_do(plot, best, land_value, expense.rupiah, age)
 
   for cut in best.thinnings {
     if cut.age == age and cut.net() >= expense.rupiah { return :thinning(age, cut.net()) }
   }
 
-  felled = early.harvest_at(plot, best, age)
+  felled = early.harvest_at(plot, best, land_value, age)
   if felled.cash < expense.rupiah { return none }
   :felling(felled, if age < best.harvest.age { shortest_wait(best, expense) } else { none })
 }

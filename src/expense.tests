@@ -1,12 +1,13 @@
 import ./samples { plain }
 import ./schedule { Choice }
 
+fn ask_of(best: Schedule, rupiah: Int, age: Int) -> Answer {
+  answer(plain(), best, best.land_value(plain()), Expense { rupiah, age })
+}
+
 // Half of the plain plot is thinned at age 5, and the rest is felled at age 10.
 fn ask(rupiah: Int, age: Int) -> Answer {
-  answer(plain(), schedule.follow(plain(), [Choice { age: 5, steps: 5 }], 10), Expense {
-    rupiah,
-    age,
-  })
+  ask_of(schedule.follow(plain(), [Choice { age: 5, steps: 5 }], 10), rupiah, age)
 }
 
 const thinning_cash = 50 * 5 * 7_854
@@ -35,10 +36,9 @@ test "an expense at or after the planned harvest needs no early felling" {
 test "each of several thinnings meets an expense in its own year, and in no other" {
   best = schedule.follow(plain(), [5, 10, 15].map(age => Choice { age, steps: 5 }), 20)
   (age, rupiah) = each((5, 50 * 5 * 7_854), (10, 25 * 10 * 31_416), (15, 12 * 15 * 70_686))
-  expect answer(plain(), best, Expense { rupiah, age }) == :covered(:thinning(age, rupiah))
-  expect answer(plain(), best, Expense { rupiah: rupiah + 1, age }) is :covered(:felling(_, _))
-  expect answer(plain(), best, Expense { rupiah: 1, age: age + each(-1, 1) })
-    is :covered(:felling(_, _))
+  expect ask_of(best, rupiah, age) == :covered(:thinning(age, rupiah))
+  expect ask_of(best, rupiah + 1, age) is :covered(:felling(_, _))
+  expect ask_of(best, 1, age + each(-1, 1)) is :covered(:felling(_, _))
 }
 
 test "an early felling comes with the first later cut that's enough by itself" {

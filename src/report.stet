@@ -8,13 +8,17 @@ import ./plot { Plot, Tenths }
 import ./schedule { Cut, Schedule }
 
 pub fn full(plot: Plot, advice: Advice, family_expense: Expense?) -> Text {
+  land_value = advice.best.land_value(plot)
   var sections: List<Text> = [headline(advice.best)]
   for warning in advice.warnings { sections.push(warning_text(plot, advice.best, warning)) }
   sections.push(schedule_table(advice.best))
   sections.push(log_table(plot, advice.best))
   sections.push(income_table(plot, advice))
-  sections.push(early_table(plot, advice.best))
-  if family_expense is some(due) { sections.push(expense_text(plot, advice.best, due)) }
+  sections.push(early_table(plot, advice.best, land_value))
+  if family_expense is some(due) {
+    sections.push(expense_text(plot, advice.best, land_value, due))
+  }
+
   sections.join("\n")
 }
 
@@ -153,8 +157,8 @@ fn unthinned_notes(plot: Plot, unthinned: Schedule) -> Text {
   notes
 }
 
-fn early_table(plot: Plot, best: Schedule) -> Text {
-  harvests = early.harvests(plot, best).filter(harvest => harvest.cash > 0)
+fn early_table(plot: Plot, best: Schedule, land_value: F64) -> Text {
+  harvests = early.harvests(plot, best, land_value).filter(harvest => harvest.cash > 0)
   if harvests.is_empty() {
     return "FELLING EARLY\nNo earlier harvest would raise any cash.\n"
   }
@@ -177,8 +181,8 @@ fn early_table(plot: Plot, best: Schedule) -> Text {
     """
 }
 
-fn expense_text(plot: Plot, best: Schedule, due: Expense) -> Text {
-  answer = expense.answer(plot, best, due)
+fn expense_text(plot: Plot, best: Schedule, land_value: F64, due: Expense) -> Text {
+  answer = expense.answer(plot, best, land_value, due)
   var lines: List<Text> = match answer {
     :harvest_covers(cash) => [
       "The planned harvest at age {best.harvest.age} comes by then, so keep to the schedule.",

@@ -31,7 +31,9 @@ test "all four warnings can be printed at once, above the schedule" {
 
 // Returns the lines below the expense's heading.
 fn answer_lines(plot: Plot, best: Schedule, rupiah: Int, age: Int) -> List<Text> {
-  expense_text(plot, best, Expense { rupiah, age }).lines()[1..].map(line => "{line}")
+  expense_text(plot, best, best.land_value(plot), Expense { rupiah, age })
+    .lines()[1..]
+    .map(line => "{line}")
 }
 
 // The same, on the schedule that's advised for the example.
