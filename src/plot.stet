@@ -13,7 +13,7 @@ pub type Share = Int where 0 <= it <= 99
 
 pub data Plot {
   area_ha: Hectares,
-  trees_planted: Planted,
+  trees_planted: SomeTrees,
   discount_percent: DiscountPercent,
   growth: Growth,
   crowding: Crowding,
@@ -22,12 +22,17 @@ pub data Plot {
   prices: Prices,
   costs: Costs = Costs {},
   thinning: ThinningRules,
+  standing: Standing? = none,  // none on bare land
 }
+  where (standing?.age else 0) <= growth[growth.size - 1].age,
+    "standing.age can't be past the growth data's last age",
+    (standing?.trees_not_lost() else 0) <= trees_planted,
+    "the trees in standing, with those thinned, can't be more than trees_planted"
 
 Plot is Json
 
 type Hectares = F64 where 0.001 <= it <= 10_000.0
-type Planted = Int where 1 <= it <= 1_000_000
+type SomeTrees = Int where 1 <= it <= 1_000_000
 
 // Without a discount, endless plantings would have an endless value.
 type DiscountPercent = F64 where 0.01 <= it <= 100.0
@@ -109,6 +114,25 @@ pub data ThinningRules {
 type Step = Int where 1 <= it <= 99
 type Count = Int where 0 <= it <= 200
 type Years = Int where 1 <= it <= 200
+
+// The trees in the ground today, which is the end of year `age`. Any that were planted, and are
+// neither here nor thinned, were lost.
+pub data Standing {
+  age: Years,
+  trees: SomeTrees,
+  diameter_cm: MeasuredDiameter,
+  thinned: PastThinnings = [],
+} where every past in thinned { past.age <= age }, "a past thinning can't be later than age"
+
+// It's a fact, so it needn't have kept to the thinning rules.
+pub data PastThinning { age: Years, trees: SomeTrees }
+
+type MeasuredDiameter = F64 where 0.0 < it <= 300.0, "must be above 0 and at most 300"
+
+type PastThinnings = List<PastThinning>
+  where every i in 1..it.size { it[i - 1].age < it[i].age }, "age must rise from row to row"
+
+fn Standing.trees_not_lost(self) -> Int { @trees + @thinned.sum(past => past.trees) }
 
 // A misspelled name is refused, so that it can't silently leave a cost at its default.
 pub fn read(source: [u8]) -> Plot { json.decode_strict<Plot>(source) }

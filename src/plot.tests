@@ -121,3 +121,62 @@ test "a plot with nothing to grow or sell by is refused" {
   expect complaint_about_rows("prices", "") == `"prices": needs at least one row`
   expect complaint("[2, 3]", "[]") == `"prices[0].lengths_m": needs at least one length`
 }
+
+// Returns the complaint about the example, once it has this `standing`.
+fn complaint_about_standing(fields: Str) -> Text {
+  complaint(`"stump_m"`, "\"standing\": \{ {fields} }, \"stump_m\"")
+}
+
+// Each past thinning is given as its age and its trees.
+fn complaint_about_past(trees: Int, thinned: [(Int, Int)]) -> Text {
+  rows = thinned.map(((age, cut)) => "\{ \"age\": {age}, \"trees\": {cut} }").join(", ")
+  complaint_about_standing(
+    "\"age\": 15, \"trees\": {trees}, \"diameter_cm\": 20, \"thinned\": [{rows}]"
+  )
+}
+
+test "a plot is bare unless it has standing trees" {
+  expect read(samples.example_json).standing is none
+  expect read(samples.example_json.replace(`"stump_m"`, `"standing": null, "stump_m"`)).standing
+    is none
+}
+
+test complaint_about_standing {
+  `"age": 1, "trees": 1, "diameter_cm": 0.01`   => "accepted"
+  `"age": 50, "trees": 550, "diameter_cm": 300` => "accepted"
+  `"age": 0, "trees": 80, "diameter_cm": 45`    => `"standing.age": must be 1 to 200`
+  `"age": 9, "trees": 0, "diameter_cm": 45`     => `"standing.trees": must be 1 to 1000000`
+  `"age": 9, "trees": 80`                       => `"standing.diameter_cm": is needed`
+}
+
+test "standing trees can't be older than the growth data" {
+  expect complaint_about_standing(`"age": 51, "trees": 80, "diameter_cm": 45`)
+    == "standing.age can't be past the growth data's last age"
+}
+
+test "a measured diameter is above 0 and at most 300" {
+  diameter = each("0", "-1", "300.01", `"NaN"`)
+  expect complaint_about_standing("\"age\": 9, \"trees\": 80, \"diameter_cm\": {diameter}")
+    == `"standing.diameter_cm": must be above 0 and at most 300`
+}
+
+test "past thinnings' ages rise, from 1 up to today" {
+  expect complaint_about_past(100, [(0, 9)]) == `"standing.thinned[0].age": must be 1 to 200`
+  expect complaint_about_past(100, [(8, 9), (each(7, 8), 9)])
+    == `"standing.thinned": age must rise from row to row`
+  expect complaint_about_past(100, [(8, 9), (16, 9)])
+    == `"standing": a past thinning can't be later than age`
+}
+
+test "past thinnings are accepted though they broke every thinning rule" {
+  expect complaint_about_past(10, [(1, 500), (2, 1), (3, 1), (15, 1)]) == "accepted"
+}
+
+test "the trees standing and thinned are at most those planted" {
+  expect complaint_about_past(360, [(8, 100), (14, 90)]) == "accepted"
+  too_many = "the trees in standing, with those thinned, can't be more than trees_planted"
+  expect complaint_about_past(361, [(8, 100), (14, 90)]) == too_many
+  expect complaint_about_past(551, []) == too_many
+  expect complaint_about_past(1, [(8, each(0, Int.max_value()))])
+    == `"standing.thinned[0].trees": must be 1 to 1000000`
+}
