@@ -30,7 +30,7 @@ pub fn advise(plot: Plot, width: Width = search.default_width) -> Advice {
   claim identical(result.best, schedule.follow(plot, result.best.choices, result.best.harvest.age))
 
   // However narrow the search, the advised thinnings keep to the adviser's rules.
-  claim result.best.keeps_to(plot.thinning)
+  claim result.best.keeps_to_rules(plot)
   claim result.unthinned.thinnings.is_empty()
 
   // The harvest is never past the growth data, and it's flagged just when no later age has data.
@@ -64,7 +64,7 @@ fn without_early_gain(plot: Plot, choices: [Choice], harvest_age: Age) -> Schedu
   claim result.planted == plot.trees_planted and result.max_percent == plot.thinning.max_percent
   claim result.harvest.age <= plot.last_age()
   claim result.thinnings.size <= choices.size
-  claim if schedule.are_allowed(choices, plot.thinning) { result.keeps_to(plot.thinning) }
+  claim if schedule.are_allowed(choices, plot) { result.keeps_to_rules(plot) }
   claim has_no_early_gain(plot, result)
 
   var best = schedule.follow(plot, choices, harvest_age)

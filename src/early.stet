@@ -8,7 +8,7 @@ pub data EarlyHarvest { age: Age, cash: Int, cost: F64 }
 
 // The land is worth `land_value` after either harvest, so felling early brings that forward.
 pub fn harvest_at(plot: Plot, best: Schedule, land_value: F64, age: Age) -> EarlyHarvest {
-  require 1 <= age <= best.harvest.age
+  require plot.first_harvest_age() <= age <= best.harvest.age
   claim result.age == age and result.cash == best.felled_at(plot, age).harvest.net()
 
   cash = best.felled_at(plot, age).harvest.net()
@@ -18,11 +18,12 @@ pub fn harvest_at(plot: Plot, best: Schedule, land_value: F64, age: Age) -> Earl
 }
 
 pub fn harvests(plot: Plot, best: Schedule, land_value: F64) -> List<EarlyHarvest> {
-  // There's one for each age before the best harvest, in order.
-  claim result.size == best.harvest.age - 1
+  // There's one for each age from today until the best harvest, in order.
+  claim result.size == best.harvest.age - plot.first_harvest_age()
   claim every i, harvest in result {
-    identical(harvest, harvest_at(plot, best, land_value, i + 1))
+    identical(harvest, harvest_at(plot, best, land_value, plot.first_harvest_age() + i))
   }
 
-  List.filled_by(best.harvest.age - 1, i => harvest_at(plot, best, land_value, i + 1))
+  first = plot.first_harvest_age()
+  List.filled_by(best.harvest.age - first, i => harvest_at(plot, best, land_value, first + i))
 }

@@ -1,6 +1,6 @@
 import ./advice
 import ./plot { Costs, GrowthRow, ThinningRules }
-import ./samples { SmallPlot, plain, price }
+import ./samples { SmallPlot, plain, price, standing }
 import ./schedule { Choice }
 
 test "the cash and the cost, worked out by hand" {
@@ -20,6 +20,16 @@ test "trees that were thinned before can't be sold again, but that year's thinni
   land_value = planned.land_value(plain())
   expect harvest_at(plain(), planned, land_value, 5).cash == 100 * 5 * 7_854
   expect harvest_at(plain(), planned, land_value, 6).cash == 50 * 6 * 11_310
+}
+
+test "a standing plot's early fellings start today, and bring forward the given land value" {
+  plot = Plot { ..plain(), standing: standing(5, 40, 10.0) }
+  fellings = harvests(plot, schedule.follow(plot, [], 10), 1_000_000.0)
+  expect fellings.map(felling => felling.age) == [5, 6, 7, 8, 9]
+  expect fellings[0].cash == 40 * 5 * 7_854
+
+  // (12,566,400 + 1,000,000) / 1.1^5 - (1,570,800 + 1,000,000)
+  expect fellings[0].cost.is_near(5_852_867.0, 1.0)
 }
 
 test "felling early is never a gain, and felling on time costs nothing" (small: SmallPlot) {

@@ -142,3 +142,39 @@ pub fn Plot.last_age(self) -> Age { @growth[@growth.size - 1].age }
 
 // The basal area at which the crowding data ends.
 pub fn Plot.last_basal_area(self) -> F64 { @crowding[@crowding.size - 1].basal_area_m2_per_ha }
+
+// The same land after its harvest.
+pub fn Plot.cleared(self) -> Plot { Plot { ..self, standing: none } }
+
+// The trees' age today. Bare land is planted today.
+pub fn Plot.today(self) -> Age { @standing?.age else 0 }
+
+// Standing trees may be felled today, but seedlings have to grow for a year.
+pub fn Plot.first_harvest_age(self) -> Age { @standing?.age else 1 }
+
+// What has become of the planted trees by today.
+pub data SoFar { thinned: Trees, lost: Trees, standing: Trees }
+
+pub fn Plot.so_far(self) -> SoFar {
+  claim result.thinned == @past_thinnings().sum(past => past.trees)
+  claim result.standing == (@standing?.trees else @trees_planted)
+  claim result.thinned + result.lost + result.standing == @trees_planted
+
+  thinned = @past_thinnings().sum(past => past.trees)
+  standing = @standing?.trees else @trees_planted
+  SoFar { thinned, lost: @trees_planted - thinned - standing, standing }
+}
+
+pub fn Plot.past_thinnings(self) -> [PastThinning] {
+  if @standing is some(trees) { trees.thinned } else { [] }
+}
+
+// Past thinnings may already be more than the rules allow.
+pub fn Plot.thinnings_left(self) -> Int { max(@thinning.max_count - @past_thinnings().size, 0) }
+
+// The first age, from today on, at which the rules allow a thinning.
+pub fn Plot.first_thinning_age(self) -> Int {
+  soonest = max(@thinning.first_age, @today())
+  last = @past_thinnings().last() else return soonest
+  max(soonest, last.age + @thinning.min_years_apart)
+}

@@ -126,7 +126,7 @@ fn log_list(plot: Plot, cut: Cut) -> Text {
 fn income_table(plot: Plot, advice: Advice) -> Text {
   best = advice.best
   sales = best.cuts().sum(cut => cut.sales())
-  costs = best.total_costs(plot)
+  costs = plot.costs.planting + best.upkeep_and_cutting(plot)
   land_value = best.land_value(plot)
   rows: List<List<Text>> = [
     ["Sales from one planting", sales.with_commas()],

@@ -1,5 +1,8 @@
 // Plots that the tests of several modules share.
-import ./plot { Costs, CrowdingRow, GrowthRow, Plot, Price, Share, TaperRow, Tenths, ThinningRules }
+import ./plot {
+  Costs, CrowdingRow, GrowthRow, PastThinning, Plot, Price, Share, Standing, TaperRow, Tenths,
+  ThinningRules,
+}
 
 pub const example_json: [u8] = embed "../examples/plot.json"
 
@@ -19,6 +22,16 @@ pub fn plain() -> Plot {
     taper: straight_taper(100.0),
     prices: [price(0.0, [1.0], 1_000_000)],
     thinning: ThinningRules { max_percent: 50 },
+  }
+}
+
+// Each past thinning is given as its age and its trees.
+pub fn standing(age: Int, trees: Int, diameter_cm: F64, thinned: [(Int, Int)] = []) -> Standing {
+  Standing {
+    age,
+    trees,
+    diameter_cm,
+    thinned: thinned.map(past => PastThinning { age: past.0, trees: past.1 }),
   }
 }
 

@@ -1,8 +1,7 @@
-// The record of one planting, from the seedlings to the harvest. Every number in a report comes
-// from a Schedule, and only `follow` can make one, so the rules here hold whatever the search
-// proposes.
+// The record of one planting, from today to the harvest. Every number in a report comes from a
+// Schedule, and only `follow` can make one, so the rules here hold whatever the search proposes.
 import ./money
-import ./plot { Age, Plot, Share, ThinningRules, Trees }
+import ./plot { Age, Plot, Share, SoFar, Trees }
 import ./stand { Stand }
 import ./trunk { Timber, Trunk }
 
@@ -10,17 +9,18 @@ import ./trunk { Timber, Trunk }
 pub data Choice { age: Age, steps: Share }
 
 // Whether the choices keep to the rules on how often and how soon a plot may be thinned.
-pub spec fn are_allowed(choices: [Choice], rules: ThinningRules) -> Bool {
-  choices.size <= rules.max_count and every i, choice in choices {
-    choice.age >= rules.first_age
-      and every earlier in choices[..i] { earlier.age + rules.min_years_apart <= choice.age }
+pub spec fn are_allowed(choices: [Choice], plot: Plot) -> Bool {
+  choices.size <= plot.thinnings_left() and every i, choice in choices {
+    choice.age >= plot.first_thinning_age() and every earlier in choices[..i] {
+      earlier.age + plot.thinning.min_years_apart <= choice.age
+    }
   }
 }
 
 // A thinning or the harvest.
 pub data Cut {
   age: Age,
-  lost: Trees,      // since the cut before
+  lost: Trees,      // since the cut before, or since today
   standing: Trees,  // just before this cut
   trees: Trees,
   trunk: Trunk,
@@ -33,14 +33,18 @@ pub fn Cut.net(self) -> Int { @sales() - @costs }
 
 pub type Schedule {
   pub readonly planted: Trees,
+  pub readonly so_far: SoFar,
   pub readonly max_percent: Share,
   pub readonly choices: List<Choice>,
   pub readonly thinnings: List<Cut>,
   pub readonly harvest: Cut,
-  pub readonly peak_basal_area: F64,  // the most that any year began with, in m2 per ha
+  pub readonly peak_basal_area: F64,  // the most that any year to come begins with, in m2 per ha
 }
-  // The trees thinned, lost and finally felled add up exactly to the number planted.
-  claim @thinnings.sum(cut => cut.trees)
+  // The trees thinned, lost and finally felled, past and future, add up exactly to the number
+  // planted.
+  claim @so_far.thinned
+      + @so_far.lost
+      + @thinnings.sum(cut => cut.trees)
       + @thinnings.sum(cut => cut.lost)
       + @harvest.lost
       + @harvest.trees
@@ -48,7 +52,7 @@ pub type Schedule {
 
   // No thinning removes more than the allowed share of the trees that really are standing.
   claim every cut in @thinnings { cut.trees * 100 <= cut.standing * @max_percent }
-  claim is_counted_down(@thinnings, @planted)
+  claim is_counted_down(@thinnings, @so_far.standing)
 
   // A thinning never clears the plot, and the harvest always does.
   claim every cut in @thinnings { cut.trees < cut.standing }
@@ -58,41 +62,49 @@ pub type Schedule {
   claim every i in 1..@thinnings.size { @thinnings[i - 1].age < @thinnings[i].age }
   claim every cut in @thinnings { cut.age < @harvest.age }
 
-spec fn is_counted_down(cuts: [Cut], planted: Int) -> Bool {
-  every i, cut in cuts { cut.standing == planted - gone(cuts[..i]) - cut.lost }
+spec fn is_counted_down(cuts: [Cut], standing_today: Int) -> Bool {
+  every i, cut in cuts { cut.standing == standing_today - gone(cuts[..i]) - cut.lost }
 }
 
 spec fn gone(cuts: [Cut]) -> Int { cuts.sum(cut => cut.trees) + cuts.sum(cut => cut.lost) }
 
-// Whether the thinnings are few enough, late enough and far enough apart.
-pub spec fn Schedule.keeps_to(self, rules: ThinningRules) -> Bool {
-  @thinnings.size <= rules.max_count
+// Whether the thinnings are few enough, late enough and far enough apart, counting those that were
+// already made.
+pub spec fn Schedule.keeps_to_rules(self, plot: Plot) -> Bool {
+  rules = plot.thinning
+  made = plot.past_thinnings()
+  (@thinnings.is_empty() or made.size + @thinnings.size <= rules.max_count)
     and (every cut in @thinnings { cut.age >= rules.first_age })
+    and (every cut in @thinnings {
+      every past in made { cut.age - past.age >= rules.min_years_apart }
+    })
     and every i in 1..@thinnings.size {
       @thinnings[i].age - @thinnings[i - 1].age >= rules.min_years_apart
     }
 }
 
-// Grows a planting, makes the chosen thinnings that come before `harvest_age`, and fells the rest.
-// A thinning that comes to less than one tree isn't made.
+// Grows the trees from today, makes the chosen thinnings that come before `harvest_age`, and fells
+// the rest. A thinning that comes to less than one tree isn't made.
 pub fn follow(plot: Plot, choices: [Choice], harvest_age: Age) -> Schedule {
-  require 1 <= harvest_age <= plot.last_age()
+  require plot.first_harvest_age() <= harvest_age <= plot.last_age()
   claim result.planted == plot.trees_planted and result.max_percent == plot.thinning.max_percent
+  claim result.so_far == plot.so_far()
+  claim every cut in result.thinnings { cut.age >= plot.today() }
   claim result.harvest.age == harvest_age and result.choices == choices
   claim result.thinnings.size <= choices.size
   claim every cut in result.thinnings {
     any choice in choices { choice.age == cut.age }
   }
 
-  claim if are_allowed(choices, plot.thinning) { result.keeps_to(plot.thinning) }
+  claim if are_allowed(choices, plot) { result.keeps_to_rules(plot) }
 
   // Each cut's trunks are sold as their most valuable logs.
   claim every cut in result.thinnings { identical(cut.timber, cut.trunk.timber(plot)) }
   claim identical(result.harvest.timber, result.harvest.trunk.timber(plot))
 
-  var stand = Stand.plant(plot), thinnings = List<Cut>(), lost = 0, peak_basal_area = 0.0
+  var stand = Stand.today(plot), thinnings = List<Cut>(), lost = 0, peak_basal_area = 0.0
   while stand.age < harvest_age {
-    invariant lost >= 0 and gone(thinnings) + lost + stand.standing == plot.trees_planted
+    invariant lost >= 0 and gone(thinnings) + lost + stand.standing == plot.so_far().standing
     invariant thinnings.size <= choices.count(choice => choice.age < stand.age)
     invariant every cut in thinnings { cut.age < stand.age }
 
@@ -111,6 +123,7 @@ pub fn follow(plot: Plot, choices: [Choice], harvest_age: Age) -> Schedule {
 
   Schedule {
     planted: plot.trees_planted,
+    so_far: plot.so_far(),
     max_percent: plot.thinning.max_percent,
     choices,
     thinnings,
@@ -141,7 +154,7 @@ pub fn Schedule.felled_at(self, plot: Plot, age: Age) -> Schedule {
   require age <= @harvest.age
   claim result.harvest.age == age and result.choices == @choices
   claim result.thinnings.size <= @choices.size
-  claim if are_allowed(@choices, plot.thinning) { result.keeps_to(plot.thinning) }
+  claim if are_allowed(@choices, plot) { result.keeps_to_rules(plot) }
 
   follow(plot, @choices, age)
 }
@@ -161,16 +174,16 @@ pub fn Schedule.outgrows_crowding_data(self, plot: Plot) -> Bool {
   @peak_basal_area > plot.last_basal_area()
 }
 
-pub fn Schedule.trees_thinned(self) -> Int { @thinnings.sum(cut => cut.trees) }
+pub fn Schedule.trees_thinned(self) -> Int { @so_far.thinned + @thinnings.sum(cut => cut.trees) }
 
 pub fn Schedule.trees_lost(self) -> Int {
   claim @trees_thinned() + result + @harvest.trees == @planted
 
-  @thinnings.sum(cut => cut.lost) + @harvest.lost
+  @so_far.lost + @thinnings.sum(cut => cut.lost) + @harvest.lost
 }
 
-pub fn Schedule.total_costs(self, plot: Plot) -> Int {
-  plot.costs.planting + @harvest.age * plot.costs.upkeep_per_year + @cuts().sum(cut => cut.costs)
+pub fn Schedule.upkeep_and_cutting(self, plot: Plot) -> Int {
+  (@harvest.age - plot.today()) * plot.costs.upkeep_per_year + @cuts().sum(cut => cut.costs)
 }
 
 // What the rest of this planting is worth at `age`, just before any cut of that year. Upkeep is

@@ -27,8 +27,8 @@ type Branch {
   if_felled: F64 = 0.0,  // from the trees that are left, this year
 }
 
-spec fn all_allowed(branches: [Branch], rules: ThinningRules) -> Bool {
-  every branch in branches { are_allowed(branch.choices.value, rules) }
+spec fn all_allowed(branches: [Branch], plot: Plot) -> Bool {
+  every branch in branches { are_allowed(branch.choices.value, plot) }
 }
 
 // Of branches that are worth the same, the one with fewer thinnings is less work.
@@ -38,10 +38,10 @@ fn Branch.rank(self) -> (F64, Int) { (@earned + @if_felled, -@choices.size) }
 pub fn propose(plot: Plot, width: Width = default_width) -> List<Proposal> {
   claim result.size == plot.last_age()
   claim every i, proposal in result { proposal.harvest_age == i + 1 }
-  claim every proposal in result { are_allowed(proposal.choices, plot.thinning) }
+  claim every proposal in result { are_allowed(proposal.choices, plot) }
 
   var pool = Pool { room: width }
-  pool.add(plot, Branch { stand: Stand.plant(plot), choices: Frozen.of([]) })
+  pool.add(plot, Branch { stand: Stand.today(plot), choices: Frozen.of([]) })
 
   var proposals = List<Proposal>()
   for age in 1..=plot.last_age() {
@@ -79,12 +79,12 @@ fn Pool.is_complete(self) -> Bool { @cell_width == 0.0 }
 
 // Keeps each branch as it is, and also after each thinning that's allowed this year.
 fn Pool.add_thinnings(edit self, plot: Plot, edit market: Market) {
-  proved require all_allowed(@branches, plot.thinning)
-  claim all_allowed(@branches, plot.thinning)
+  proved require all_allowed(@branches, plot)
+  claim all_allowed(@branches, plot)
 
   branches = replace(edit @branches, [])
   for branch in take branches {
-    invariant all_allowed(@branches, plot.thinning)
+    invariant all_allowed(@branches, plot)
 
     if branch.years_until_thinning(plot.thinning) == 0 {
       branch.each_thinning(plot, edit market, thinned => @add(plot, thinned))
@@ -95,9 +95,8 @@ fn Pool.add_thinnings(edit self, plot: Plot, edit market: Market) {
 }
 
 fn Pool.add(edit self, plot: Plot, take branch: Branch) {
-  claim if all_allowed(old @branches, plot.thinning)
-      and are_allowed(branch.choices.value, plot.thinning) {
-    all_allowed(@branches, plot.thinning)
+  claim if all_allowed(old @branches, plot) and are_allowed(branch.choices.value, plot) {
+    all_allowed(@branches, plot)
   }
 
   @branches.push(branch)
@@ -105,7 +104,7 @@ fn Pool.add(edit self, plot: Plot, take branch: Branch) {
 }
 
 fn Pool.make_room(edit self, plot: Plot) {
-  claim if all_allowed(old @branches, plot.thinning) { all_allowed(@branches, plot.thinning) }
+  claim if all_allowed(old @branches, plot) { all_allowed(@branches, plot) }
 
   if @is_complete() {
     // The answer can't be exact any more, and a far smaller pool comes almost as close to it.
@@ -124,7 +123,7 @@ fn Pool.make_room(edit self, plot: Plot) {
 }
 
 fn Pool.keep_best_in_each_cell(edit self, plot: Plot) {
-  claim if all_allowed(old @branches, plot.thinning) { all_allowed(@branches, plot.thinning) }
+  claim if all_allowed(old @branches, plot) { all_allowed(@branches, plot) }
 
   var places = Map<Cell, Size>()
   branches = replace(edit @branches, [])

@@ -85,7 +85,7 @@ test "a fourth thinning is made if it's allowed, and a fifth that doesn't pay is
 
 // Returns the branch at age 6 that was thinned by one step at each of these ages.
 fn thinned_at(plot: Plot, ages: [Age]) -> Branch {
-  var stand = Stand.plant(plot)
+  var stand = Stand.today(plot)
   for age in 1..=6 {
     _ = stand.grow(plot)
     if ages.has(age) { _ = stand.thin(plot.thinning, 1) }

@@ -19,13 +19,14 @@ pub type Stand {
 }
   claim @loss_carry < million
 
-pub fn Stand.plant(plot: Plot) -> Stand {
-  claim result.age == 0 and result.standing == plot.trees_planted
+// The trees as they were measured, or the seedlings if the land is bare.
+pub fn Stand.today(plot: Plot) -> Stand {
+  claim result.age == plot.today() and result.standing == plot.so_far().standing
 
   Stand {
-    age: 0,
-    standing: plot.trees_planted,
-    diameter_cm: uncrowded(plot, 0, row => row.diameter_cm),
+    age: plot.today(),
+    standing: plot.so_far().standing,
+    diameter_cm: plot.standing?.diameter_cm else uncrowded(plot, 0, row => row.diameter_cm),
     loss_carry: million / 2,  // This rounds the total loss to the nearest tree.
   }
 }

@@ -1,7 +1,7 @@
-import ./samples { crowding, plain }
+import ./samples { crowding, plain, standing }
 
 fn grown(plot: Plot, years: Int) -> Stand {
-  var stand = Stand.plant(plot)
+  var stand = Stand.today(plot)
   for _ in 0..years { _ = stand.grow(plot) }
   stand
 }
@@ -19,6 +19,13 @@ test "a row at age 0 gives the seedlings' size" {
   seedling = GrowthRow { age: 0, diameter_cm: 2.0, height_m: 1.0 }
   plot = Plot { ..plain(), growth: [seedling, plain().growth[0]] }
   expect grown(plot, 10).trunk(plot) == Trunk { diameter_mm: 210, height_cm: 1050 }
+}
+
+test "standing trees grow on from their measured diameter, with the curve's height" {
+  (diameter_cm, diameter_mm) = each((12.3, 123), (25.0, 250))
+  plot = Plot { ..plain(), standing: standing(10, 60, diameter_cm) }
+  expect grown(plot, 0).trunk(plot) == Trunk { diameter_mm, height_cm: 1000 }
+  expect grown(plot, 3).trunk(plot) == Trunk { diameter_mm: diameter_mm + 60, height_cm: 1300 }
 }
 
 test "basal area is per hectare" {
@@ -43,13 +50,18 @@ test "losses of less than a tree a year add up" {
   expect grown(with_loss(0.2), 20).standing == 96
 }
 
+test "the fraction of a lost tree starts afresh today, as at planting" {
+  plot = Plot { ..with_loss(0.2), standing: standing(each(1..=5), 100, 5.0) }
+  expect grown(plot, 2).standing == 100 and grown(plot, 3).standing == 99
+}
+
 test "a plot can lose every tree, and no more" {
   expect grown(with_loss(100.0), each(1, 2, 20)).standing == 0
 }
 
 test "a thinning is rounded down, and its last step stops at the allowed share" {
   cuts = [1, 2, 3, 4].map(steps => {
-    var stand = Stand.plant(Plot { ..plain(), trees_planted: 19 })
+    var stand = Stand.today(Plot { ..plain(), trees_planted: 19 })
     stand.thin(ThinningRules { max_percent: 25, step_percent: 10 }, steps)
   })
 
