@@ -70,6 +70,22 @@ type Few = Int where 0 <= it <= 3
 type SmallAge = Int where 1 <= it <= 7
 type SmallCount = Int where 1 <= it <= 100
 
+// The trees in the ground on a small plot. Each number is wrapped into the range that the plot
+// allows. The past thinnings take one tree each, and keep to no rules.
+pub data SmallStanding { age: u8, lost: u8, diameter_cm: SmallCount, was_thinned: [Bool; 7] }
+
+pub fn SmallPlot.with_standing(self, today: SmallStanding) -> Plot {
+  age = 1 + Int(today.age) % @years
+  var thinned = List<(Int, Int)>()
+  for past in 1..=age {
+    if today.was_thinned[past - 1] and thinned.size + 1 < @trees { thinned.push((past, 1)) }
+  }
+
+  left = @trees - thinned.size
+  trees = left - Int(today.lost) % left
+  Plot { ..@plot(), standing: standing(age, trees, F64(today.diameter_cm) / 2.0, thinned) }
+}
+
 pub fn SmallPlot.plot(self) -> Plot {
   Plot {
     area_ha: 0.05,

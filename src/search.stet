@@ -1,13 +1,13 @@
 // Finds the best thinnings for each possible harvest age.
 //
 // It grows all the allowed schedules side by side, a year at a time, so those that begin alike
-// share that work. Planting and upkeep are left out, as they're the same for all with one harvest
-// age.
+// share that work. Planting, upkeep and the land's later use are left out, as they're the same for
+// all with one harvest age.
 //
 // Loose rules allow more schedules than could ever be grown. Once there are too many, it keeps only
 // the best of those whose stands are nearly alike, and no longer calls its proposals exact.
 import ./money
-import ./plot { Age, Plot, ThinningRules, Trees }
+import ./plot { Age, Plot, Trees }
 import ./schedule { Choice, are_allowed }
 import ./stand { Stand }
 
@@ -19,7 +19,7 @@ pub type Width = Int where it > 0, "must be above 0"
 
 pub const default_width = 1_000_000
 
-// One way to have treated the stand so far. Its amounts are discounted to the day of planting.
+// One way to have treated the stand since today. Its amounts are discounted to today.
 type Branch {
   stand: Stand,
   choices: Frozen<List<Choice>>,
@@ -34,22 +34,23 @@ spec fn all_allowed(branches: [Branch], plot: Plot) -> Bool {
 // Of branches that are worth the same, the one with fewer thinnings is less work.
 fn Branch.rank(self) -> (F64, Int) { (@earned + @if_felled, -@choices.size) }
 
-// Returns a proposal for each age from 1 to the end of the growth data.
+// Returns a proposal for each age at which the trees could be felled, to the end of the growth
+// data.
 pub fn propose(plot: Plot, width: Width = default_width) -> List<Proposal> {
-  claim result.size == plot.last_age()
-  claim every i, proposal in result { proposal.harvest_age == i + 1 }
+  claim result.size == plot.last_age() - plot.first_harvest_age() + 1
+  claim every i, proposal in result { proposal.harvest_age == plot.first_harvest_age() + i }
   claim every proposal in result { are_allowed(proposal.choices, plot) }
 
   var pool = Pool { room: width }
   pool.add(plot, Branch { stand: Stand.today(plot), choices: Frozen.of([]) })
 
   var proposals = List<Proposal>()
-  for age in 1..=plot.last_age() {
-    invariant proposals.size == age - 1
+  for age in plot.first_harvest_age()..=plot.last_age() {
+    invariant proposals.size == age - plot.first_harvest_age()
 
-    var market = Market { discount: money.discount(plot, age) }
+    var market = Market { discount: money.discount(plot, age - plot.today()) }
     for edit branch in pool.branches {
-      _ = branch.stand.grow(plot)
+      if age > plot.today() { _ = branch.stand.grow(plot) }
       branch.if_felled = market.value_of_cut(plot, branch.stand, branch.stand.standing)
     }
 
@@ -86,7 +87,7 @@ fn Pool.add_thinnings(edit self, plot: Plot, edit market: Market) {
   for branch in take branches {
     invariant all_allowed(@branches, plot)
 
-    if branch.years_until_thinning(plot.thinning) == 0 {
+    if branch.years_until_thinning(plot) == 0 {
       branch.each_thinning(plot, edit market, thinned => @add(plot, thinned))
     }
 
@@ -141,13 +142,12 @@ fn Pool.keep_best_in_each_cell(edit self, plot: Plot) {
 data Cell { trees: Int, size: Int, wait: Int, thinnings_left: Int, is_thinned: Bool }
 
 fn Branch.cell(self, plot: Plot, width: F64) -> Cell {
-  rules = plot.thinning
-  time_for = (plot.last_age() - @stand.age).ceil_div(rules.min_years_apart)
+  time_for = (plot.last_age() - @stand.age).ceil_div(plot.thinning.min_years_apart)
   Cell {
     trees: band(F64(@stand.standing), width),
     size: band(@stand.diameter_cm * @stand.diameter_cm, width),
-    wait: max(@years_until_thinning(rules) else 0, 1),  // This year's chance is already past.
-    thinnings_left: min(rules.max_count - @choices.size, time_for),
+    wait: max(@years_until_thinning(plot) else 0, 1),  // This year's chance is already past.
+    thinnings_left: min(plot.thinnings_left() - @choices.size, time_for),
     is_thinned: not @choices.is_empty(),
   }
 }
@@ -157,12 +157,12 @@ fn band(amount: F64, width: F64) -> Int {
 }
 
 // Returns none if the branch has used up its thinnings.
-fn Branch.years_until_thinning(self, rules: ThinningRules) -> Int? {
-  if @choices.size >= rules.max_count { return none }
+fn Branch.years_until_thinning(self, plot: Plot) -> Int? {
+  if @choices.size >= plot.thinnings_left() { return none }
   next_age = if @choices.last() is some(last) {
-    last.age + rules.min_years_apart
+    last.age + plot.thinning.min_years_apart
   } else {
-    rules.first_age
+    plot.first_thinning_age()
   }
 
   max(next_age - @stand.age, 0)

@@ -1,8 +1,9 @@
-import ./samples { SmallPlot, plain, price }
+import ./plot { ThinningRules }
+import ./samples { SmallPlot, SmallStanding, plain, price, standing }
 
 // Lists every way to thin from `age` until the harvest, straight from the rules.
 fn allowed(rules: ThinningRules, age: Int, harvest_age: Int, count: Int) -> List<List<Choice>> {
-  if age >= harvest_age or count == 0 { return [[]] }
+  if age >= harvest_age or count <= 0 { return [[]] }
 
   var all_ways = allowed(rules, age + 1, harvest_age, count)
   for rest in allowed(rules, age + rules.min_years_apart, harvest_age, count - 1) {
@@ -23,18 +24,24 @@ fn allowed(rules: ThinningRules, age: Int, harvest_age: Int, count: Int) -> List
 fn expect_unbeaten(plot: Plot, width: Width = default_width) -> Int {
   rules = plot.thinning
   proposals = propose(plot, width)
+  first = max(plot.today(), 1)
   expect proposals.map(proposal => proposal.harvest_age)
-    == List.filled_by(plot.last_age(), i => i + 1)
+    == List.filled_by(plot.last_age() - first + 1, i => first + i)
+
+  made = plot.past_thinnings()
+  var soonest = max(rules.first_age, plot.today())
+  for past in made { soonest = max(soonest, past.age + rules.min_years_apart) }
+
   for proposal in proposals {
     age = proposal.harvest_age
-    ways = allowed(rules, rules.first_age, age, rules.max_count)
+    ways = allowed(rules, soonest, age, rules.max_count - made.size)
     expect ways.has(proposal.choices)
 
-    value = schedule.follow(plot, proposal.choices, age).present_value(plot)
+    value = schedule.follow(plot, proposal.choices, age).value_from(plot, plot.today())
     if width == default_width { expect proposal.is_exact }
     rivals: List<List<Choice>> = if proposal.is_exact { ways } else { [[]] }
     for way in rivals {
-      expect schedule.follow(plot, way, age).present_value(plot) <= value + 1e-6
+      expect schedule.follow(plot, way, age).value_from(plot, plot.today()) <= value + 1e-6
     }
   }
 
@@ -50,6 +57,14 @@ test "a narrow search keeps to the rules, and is unbeaten where it says it's exa
   width: u8,
 ) {
   _ = expect_unbeaten(small.plot(), 1 + Int(width) % 40)
+}
+
+test "a search from standing trees keeps to the rules, and is unbeaten where it's exact" (
+  small: SmallPlot,
+  today: SmallStanding,
+  width: u8,
+) {
+  _ = expect_unbeaten(small.with_standing(today), each(default_width, 1 + Int(width) % 40))
 }
 
 fn crowded() -> SmallPlot {
@@ -71,6 +86,28 @@ fn crowded() -> SmallPlot {
 test "a crowded plot is thinned as often as it may be" {
   small = SmallPlot { ..crowded(), max_count: each(0..=3), years_apart: each(0, 1) }
   expect expect_unbeaten(small.plot()) == small.max_count
+}
+
+// Returns the ages at which crowded trees of age 3 are thinned, for a harvest at 7. If they can be
+// thinned only once, age 4 pays best.
+fn thinning_ages(made: [Int], first_age: Int) -> List<Int> {
+  plot = Plot {
+    ..crowded().plot(),
+    thinning: ThinningRules { max_percent: 40, max_count: 2, first_age, min_years_apart: 2 },
+    standing: standing(3, 90, 17.0, made.map(age => (age, 1))),
+  }
+
+  _ = expect_unbeaten(plot)
+  propose(plot)[4].choices.map(choice => choice.age)
+}
+
+test "past thinnings count toward the rules, and don't lift the first age" {
+  expect thinning_ages([], first_age: 1) == [3, 5]
+  expect thinning_ages([each(1, 2)], first_age: 1) == [4]
+  expect thinning_ages([3], first_age: 1) == [5]
+  expect thinning_ages([1], first_age: 5) == [5]
+  expect thinning_ages([1, 2], first_age: 1) == []
+  expect thinning_ages([1, 2, 3], first_age: 1) == []
 }
 
 test "a thinning that gains nothing isn't proposed" {
