@@ -1,4 +1,4 @@
-// Picks the schedule that gives the land the most value, and says what to be wary of.
+// Picks the schedule that gives the trees and the land the most value, and says what to be wary of.
 import ./early
 import ./plot { Age, Plot }
 import ./schedule { Choice, Schedule }
@@ -12,13 +12,14 @@ pub type Warning =
 
 pub data Advice {
   best: Schedule,
-  unthinned: Schedule,  // the best that has no thinnings, to compare with
+  next_planting: Schedule,  // the best from bare land, which gives the land value
+  unthinned: Schedule,      // the best that has no more thinnings, to compare with
   warnings: List<Warning>,
 }
 
-spec fn has_no_early_gain(plot: Plot, planned: Schedule) -> Bool {
-  every age in 1..planned.harvest.age {
-    not (early.harvest_at(plot, planned, planned.land_value(plot), age).cost < 0.0)
+spec fn has_no_early_gain(plot: Plot, planned: Schedule, next: Schedule) -> Bool {
+  every age in plot.first_harvest_age()..planned.harvest.age {
+    not (early.harvest_at(plot, planned, next.land_value(plot), age).cost < 0.0)
   }
 }
 
@@ -28,6 +29,9 @@ pub fn advise(plot: Plot, width: Width = search.default_width) -> Advice {
 
   // The advice is for this very plot, so all that `follow` claims holds of it.
   claim identical(result.best, schedule.follow(plot, result.best.choices, result.best.harvest.age))
+
+  // No cut is advised for a past year.
+  claim every cut in result.best.cuts() { cut.age >= plot.today() }
 
   // However narrow the search, the advised thinnings keep to the adviser's rules.
   claim result.best.keeps_to_rules(plot)
@@ -41,67 +45,125 @@ pub fn advise(plot: Plot, width: Width = search.default_width) -> Advice {
   // The other warnings are also given just when they apply.
   claim result.warnings.has(:beyond_crowding_data)
     == every row in plot.crowding { row.basal_area_m2_per_ha < result.best.peak_basal_area }
-  claim result.warnings.has(:does_not_pay) == (result.best.land_value(plot) <= 0.0)
+  claim result.warnings.has(:does_not_pay) == (result.next_planting.land_value(plot) <= 0.0)
   claim (any warning in result.warnings { warning is :search_narrowed(_) })
-    == any proposal in search.propose(plot, width) { not proposal.is_exact }
+    == ((any proposal in search.propose(plot, width) { not proposal.is_exact })
+      or (plot.standing is not none
+        and any proposal in search.propose(plot.cleared(), width) { not proposal.is_exact }))
 
   // A family never does better by felling ahead of a harvest that's called the best.
-  claim has_no_early_gain(plot, result.best)
-  claim has_no_early_gain(plot, result.unthinned)
+  claim has_no_early_gain(plot, result.best, result.next_planting)
+  claim has_no_early_gain(
+    plot,
+    result.unthinned,
+    if plot.standing is none { result.unthinned } else { result.next_planting },
+  )
+
+  // Bare land is replanted on the advised schedule itself.
+  claim if plot.standing is none { identical(result.next_planting, result.best) }
 
   proposals = search.propose(plot, width)
+  var next: Schedule? = none, next_exact_through: Age? = none
+  if plot.standing is not none {
+    from_bare_land = search.propose(plot.cleared(), width)
+    next = best_of(plot.cleared(), from_bare_land, none)
+    next_exact_through = exact_through(from_bare_land)
+  }
+
+  best = best_of(plot, proposals, next)
+  next_planting = next else best
+  narrowed_after = lower_of(exact_through(proposals), next_exact_through)
+  Advice {
+    unthinned: best_unthinned(plot, next),
+    warnings: warnings_for(plot, best, next_planting.land_value(plot), narrowed_after),
+    best,
+    next_planting,
+  }
+}
+
+// Here and below, `next` is the planting that follows standing trees. It's none on bare land, where
+// each schedule is followed by itself.
+fn worth(plot: Plot, planned: Schedule, next: Schedule?) -> F64 {
+  if next is some(planting) {
+    planned.worth_today(plot, planting)
+  } else {
+    planned.land_value(plot)
+  }
+}
+
+fn cost_of_felling(plot: Plot, planned: Schedule, next: Schedule?, age: Age) -> F64 {
+  early.harvest_at(plot, planned, (next else planned).land_value(plot), age).cost
+}
+
+fn best_of(plot: Plot, proposals: [Proposal], next: Schedule?) -> Schedule {
   proposal = proposals.max_by(proposal => {
-    schedule.follow(plot, proposal.choices, proposal.harvest_age).land_value(plot)
+    worth(plot, schedule.follow(plot, proposal.choices, proposal.harvest_age), next)
   }) else panic("the growth data has at least one year")
 
-  best = without_early_gain(plot, proposal.choices, proposal.harvest_age)
-  Advice { unthinned: best_unthinned(plot), warnings: warnings_for(plot, best, proposals), best }
+  without_early_gain(plot, proposal.choices, proposal.harvest_age, next)
 }
 
 // Under a steep discount, the land values of late harvests differ only by rounding, which can favor
 // one that's too late. The cost of felling early is in rupiah of its own year, so it still tells.
-fn without_early_gain(plot: Plot, choices: [Choice], harvest_age: Age) -> Schedule {
+fn without_early_gain(
+  plot: Plot,
+  choices: [Choice],
+  harvest_age: Age,
+  next: Schedule?,
+) -> Schedule {
   claim result.planted == plot.trees_planted and result.max_percent == plot.thinning.max_percent
   claim result.harvest.age <= plot.last_age()
   claim result.thinnings.size <= choices.size
   claim if schedule.are_allowed(choices, plot) { result.keeps_to_rules(plot) }
-  claim has_no_early_gain(plot, result)
+  claim has_no_early_gain(plot, result, next else result)
 
   var best = schedule.follow(plot, choices, harvest_age)
-  for age in reverse 1..best.harvest.age {
+  for age in reverse plot.first_harvest_age()..best.harvest.age {
     invariant every later in age..best.harvest.age {
-      not (early.harvest_at(plot, best, best.land_value(plot), later).cost < 0.0)
+      not (cost_of_felling(plot, best, next, later) < 0.0)
     }
 
-    if early.harvest_at(plot, best, best.land_value(plot), age).cost < 0.0 {
-      best = best.felled_at(plot, age)
-    }
+    if cost_of_felling(plot, best, next, age) < 0.0 { best = best.felled_at(plot, age) }
   }
 
   best
 }
 
-fn best_unthinned(plot: Plot) -> Schedule {
-  schedules = List.filled_by(plot.last_age(), i => schedule.follow(plot, [], i + 1))
-  richest = schedules.max_by(each_age => each_age.land_value(plot))
+fn best_unthinned(plot: Plot, next: Schedule?) -> Schedule {
+  first = plot.first_harvest_age()
+  schedules = List.filled_by(plot.last_age() - first + 1, i => schedule.follow(plot, [], first + i))
+  richest = schedules.max_by(each_age => worth(plot, each_age, next))
     else panic("the growth data has at least one year")
-  without_early_gain(plot, [], richest.harvest.age)
+  without_early_gain(plot, [], richest.harvest.age, next)
 }
 
-fn warnings_for(plot: Plot, best: Schedule, proposals: [Proposal]) -> List<Warning> {
+// Returns none if no schedule was dropped.
+fn exact_through(proposals: [Proposal]) -> Age? {
+  claim (result is not none) == any proposal in proposals { not proposal.is_exact }
+
+  first = try proposals.first_where(proposal => not proposal.is_exact)
+  first.harvest_age - 1
+}
+
+fn lower_of(age: Age?, other: Age?) -> Age? {
+  if age is some(a) and other is some(b) { min(a, b) } else { age else other }
+}
+
+fn warnings_for(
+  plot: Plot,
+  best: Schedule,
+  land_value: F64,
+  narrowed_after: Age?,
+) -> List<Warning> {
   claim result.has(:limited_by_growth_data) == best.is_limited_by_growth_data(plot)
   claim result.has(:beyond_crowding_data) == best.outgrows_crowding_data(plot)
-  claim result.has(:does_not_pay) == (best.land_value(plot) <= 0.0)
-  claim (any warning in result { warning is :search_narrowed(_) })
-    == any proposal in proposals { not proposal.is_exact }
+  claim result.has(:does_not_pay) == (land_value <= 0.0)
+  claim (any warning in result { warning is :search_narrowed(_) }) == (narrowed_after is not none)
 
   var warnings = List<Warning>()
   if best.is_limited_by_growth_data(plot) { warnings.push(:limited_by_growth_data) }
   if best.outgrows_crowding_data(plot) { warnings.push(:beyond_crowding_data) }
-  if best.land_value(plot) <= 0.0 { warnings.push(:does_not_pay) }
-  if proposals.first_where(proposal => not proposal.is_exact) is some(first) {
-    warnings.push(:search_narrowed(first.harvest_age - 1))
-  }
-
+  if land_value <= 0.0 { warnings.push(:does_not_pay) }
+  if narrowed_after is some(age) { warnings.push(:search_narrowed(age)) }
   warnings
 }

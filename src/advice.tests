@@ -1,5 +1,5 @@
 import ./plot { Costs, GrowthRow, ThinningRules }
-import ./samples { SmallPlot, crowding, plain, price }
+import ./samples { SmallPlot, SmallStanding, crowding, plain, price, standing }
 
 // The plain plot, with crowding data that covers it.
 fn roomy(discount_percent: F64) -> Plot {
@@ -81,4 +81,90 @@ test "where nothing may be thinned, the never-thinned harvest is the advised one
 
   advice = advise(plot)
   expect advice.unthinned.harvest.age == advice.best.harvest.age
+}
+
+// Trees of this size on the plain plot, where bare land is best felled at 13.
+fn advise_standing(age: Int, diameter_cm: F64) -> Advice {
+  rules = ThinningRules { max_percent: 0 }
+  advise(Plot { ..roomy(25.0), thinning: rules, standing: standing(age, 100, diameter_cm) })
+}
+
+test "trees that are on the growth curve are felled when a new planting would be, or else today" {
+  age = each(1..=20)
+  advice = advise_standing(age, 2.0 * F64(age))
+  expect advice.best.harvest.age == max(age, 13) and advice.next_planting.harvest.age == 13
+  expect advice.warnings.has(:limited_by_growth_data) == (age == 20)
+}
+
+test "a few young trees are cleared today, to make way for a full planting" {
+  plot = Plot { ..roomy(25.0), standing: standing(5, 3, 10.0) }
+  expect advise(plot).best.harvest.age == 5
+}
+
+test "of plans that are worth the same, felling today is chosen, whatever the upkeep" {
+  plot = Plot {
+    ..roomy(each(3.0, 6.0, 8.5, 10.0)),
+    prices: [price(0.0, [1.0], 0)],
+    costs: Costs { upkeep_per_year: each(0, 34_301, 400_000) },
+    standing: standing(14, 100, 10.0),
+  }
+
+  advice = advise(Plot { ..plot, thinning: ThinningRules { max_percent: 50, max_count: 1 } })
+  expect advice.best.cuts().map(cut => cut.age) == [14] and advice.unthinned.harvest.age == 14
+}
+
+test "teak doesn't pay if replanting doesn't, whatever the standing trees are worth" {
+  plot = Plot {
+    ..roomy(25.0),
+    costs: Costs { planting: 10_000_000 },
+    standing: standing(19, 100, 38.0),
+  }
+
+  advice = advise(plot)
+  expect advice.warnings.has(:does_not_pay)
+  expect advice.best.worth_today(plot, advice.next_planting) > 0.0
+}
+
+fn narrowed_after(advice: Advice) -> List<Int> {
+  advice.warnings.filter_map(warning => if warning is :search_narrowed(age) {
+    Int(age)
+  } else {
+    none
+  })
+}
+
+test "dropped schedules are warned of once, with the lower age of the two plantings" (
+  small: SmallPlot,
+  today: SmallStanding,
+  width: u8,
+) {
+  plot = small.with_standing(today)
+  room = 1 + Int(width) % 20
+  inexact = (search.propose(plot, room) + search.propose(small.plot(), room)).filter(
+    proposal => not proposal.is_exact
+  )
+  ages = inexact.map(proposal => proposal.harvest_age - 1).sorted()
+  expect narrowed_after(advise(plot, room)) == ages.first_items(1)
+}
+
+test "standing trees get the best plan, and then the advice for bare land" (
+  small: SmallPlot,
+  today: SmallStanding,
+) {
+  plot = small.with_standing(today)
+  advice = advise(plot)
+  expect advice.next_planting == advise(small.plot()).best
+
+  // Here the upkeep is paid year by year, and isn't valued apart.
+  land_value = advice.next_planting.land_value(plot)
+  most = advice.best.worth_today(plot, advice.next_planting)
+  var worths = List<F64>()
+  for proposal in search.propose(plot) {
+    plan = schedule.follow(plot, proposal.choices, proposal.harvest_age)
+    interest = (1.0 + plot.discount_percent / 100.0).powi(plan.harvest.age - plot.today())
+    worths.push(plan.value_from(plot, plot.today()) + land_value / interest)
+  }
+
+  expect worths.all(each_plan => each_plan <= most + 0.01)
+  expect worths.any(each_plan => each_plan >= most - 0.01)
 }

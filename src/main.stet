@@ -33,7 +33,7 @@ fn main() -> u8 {
   source = io.read(options.plot_file.path()) catch e { return complain(2, "{e}") }
   land = plot.read(source) catch e { return complain(2, "invalid plot: {e}") }
 
-  bare = land.cleared()  // The advice can't value standing trees yet.
+  bare = land.cleared()  // The report has no words for standing trees yet.
   text = report.full(bare, advice.advise(bare, options.search_width), options.family_expense())
   io.with_stdout(add => add(text)) catch e { return complain(3, "the output is incomplete: {e}") }
 

@@ -8,7 +8,7 @@ import ./plot { Plot, Tenths }
 import ./schedule { Cut, Schedule }
 
 pub fn full(plot: Plot, advice: Advice, family_expense: Expense?) -> Text {
-  land_value = advice.best.land_value(plot)
+  land_value = advice.next_planting.land_value(plot)
   var sections: List<Text> = [headline(advice.best)]
   for warning in advice.warnings { sections.push(warning_text(plot, advice.best, warning)) }
   sections.push(schedule_table(advice.best))

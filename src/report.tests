@@ -25,7 +25,7 @@ test "all four warnings can be printed at once, above the schedule" {
     :does_not_pay,
     :search_narrowed(4),
   ]
-  printed = full(plain(), Advice { best, unthinned: best, warnings }, none)
+  printed = full(plain(), Advice { best, next_planting: best, unthinned: best, warnings }, none)
   expect printed.cut_text("SCHEDULE").0.count("WARNING: ") == 4
 }
 

@@ -208,14 +208,26 @@ fn Schedule.value_of_cuts_from(self, plot: Plot, age: Age) -> F64 {
   value
 }
 
-// What one planting is worth on the day that it's planted.
+// What one planting on bare land is worth on the day that it's planted.
 pub fn Schedule.present_value(self, plot: Plot) -> F64 {
   @value_from(plot, 0) - F64(plot.costs.planting)
 }
 
+// What bare land is worth if it's planted on this schedule forever.
+pub fn Schedule.land_value(self, plot: Plot) -> F64 {
+  @land_value_before_upkeep(plot) - money.endless_upkeep(plot)
+}
+
 // Every schedule pays the same upkeep forever. It's valued apart, so its rounding can't break a
 // tie.
-pub fn Schedule.land_value(self, plot: Plot) -> F64 {
-  before_upkeep = @value_of_cuts_from(plot, 0) - F64(plot.costs.planting)
-  money.land_value(plot, before_upkeep, @harvest.age) - money.endless_upkeep(plot)
+fn Schedule.land_value_before_upkeep(self, plot: Plot) -> F64 {
+  one_planting = @value_of_cuts_from(plot, 0) - F64(plot.costs.planting)
+  money.land_value(plot, one_planting, @harvest.age)
+}
+
+// What the standing trees and the land are worth today, if `next_planting` then follows forever.
+pub fn Schedule.worth_today(self, plot: Plot, next_planting: Schedule) -> F64 {
+  land =
+    next_planting.land_value_before_upkeep(plot) * money.discount(plot, @harvest.age - plot.today())
+  @value_of_cuts_from(plot, plot.today()) + land - money.endless_upkeep(plot)
 }
