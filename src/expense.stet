@@ -76,6 +76,8 @@ spec fn Wait.is_shortest(self, best: Schedule, expense: Expense) -> Bool {
 }
 
 pub fn answer(plot: Plot, best: Schedule, land_value: F64, expense: Expense) -> Answer {
+  require expense.age >= plot.today()
+
   // The family is never told that too little will do, or of cash that the plot doesn't give.
   claim if result is :harvest_covers(cash) { cash >= expense.rupiah and cash == best.harvest.net() }
   claim if result.source() is some(:thinning(age, cash)) {

@@ -32,9 +32,11 @@ fn main() -> u8 {
   options = cli.read<Options>("teak") catch e { return cli.report(e) }
   source = io.read(options.plot_file.path()) catch e { return complain(2, "{e}") }
   land = plot.read(source) catch e { return complain(2, "invalid plot: {e}") }
+  if options.at_age is some(age) and age < land.today() {
+    return complain(2, "--at-age can't be before the trees' age today, which is {land.today()}")
+  }
 
-  bare = land.cleared()  // The report has no words for standing trees yet.
-  text = report.full(bare, advice.advise(bare, options.search_width), options.family_expense())
+  text = report.full(land, advice.advise(land, options.search_width), options.family_expense())
   io.with_stdout(add => add(text)) catch e { return complain(3, "the output is incomplete: {e}") }
 
   0

@@ -4,17 +4,23 @@ import ./advice { Advice, Warning }
 import ./early
 import ./expense { Expense, Wait }
 import ./money
-import ./plot { Plot, Tenths }
+import ./plot { Age, Plot, SoFar, Tenths }
 import ./schedule { Cut, Schedule }
 
 pub fn full(plot: Plot, advice: Advice, family_expense: Expense?) -> Text {
   land_value = advice.next_planting.land_value(plot)
-  var sections: List<Text> = [headline(advice.best)]
+  var top = headline(advice.best)
+  if plot.standing is not none { top += "Next planting: {headline(advice.next_planting)}" }
+
+  var sections: List<Text> = [top]
   for warning in advice.warnings { sections.push(warning_text(plot, advice.best, warning)) }
-  sections.push(schedule_table(advice.best))
+  sections.push(schedule_table(plot, advice.best))
   sections.push(log_table(plot, advice.best))
   sections.push(income_table(plot, advice))
-  sections.push(early_table(plot, advice.best, land_value))
+  if advice.best.harvest.age > plot.today() {
+    sections.push(early_table(plot, advice.best, land_value))
+  }
+
   if family_expense is some(due) {
     sections.push(expense_text(plot, advice.best, land_value, due))
   }
@@ -47,7 +53,7 @@ fn warning_text(plot: Plot, best: Schedule, warning: Warning) -> Text {
       """
     :does_not_pay => """
       WARNING: Teak doesn't pay here at a discount rate of {plot.discount_percent}%.
-      This schedule only loses the least.
+      {if plot.standing is none { "This schedule only loses the least" } else { "This plan still assumes replanting" }}.
 
       """
     :search_narrowed(exact_through) => """
@@ -58,7 +64,7 @@ fn warning_text(plot: Plot, best: Schedule, warning: Warning) -> Text {
   }
 }
 
-fn schedule_table(best: Schedule) -> Text {
+fn schedule_table(plot: Plot, best: Schedule) -> Text {
   var rows: List<List<Text>> = [
     ["Work", "Age", "Lost", "Standing", "Cut", "Share", "Sales Rp", "Costs Rp", "Net Rp"],
   ]
@@ -73,7 +79,14 @@ fn schedule_table(best: Schedule) -> Text {
     "{best.trees_lost().with_commas()} lost",
     "{best.harvest.trees.with_commas()} felled",
   ]
-  "SCHEDULE\n{labeled_table(rows)}{fates.join(" + ")} = {best.planted.with_commas()} planted\n"
+  sum = "{fates.join(" + ")} = {best.planted.with_commas()} planted"
+  past = if plot.standing is none { "" } else { so_far_line(best.so_far, plot.today()) }
+  "SCHEDULE\n{past}{labeled_table(rows)}{sum}\n"
+}
+
+fn so_far_line(so_far: SoFar, today: Age) -> Text {
+  gone = "{so_far.thinned.with_commas()} thinned, {so_far.lost.with_commas()} lost"
+  "So far: {gone}, {so_far.standing.with_commas()} standing at age {today}\n"
 }
 
 fn schedule_row(work: Str, cut: Cut, share: Str) -> List<Text> {
@@ -124,11 +137,23 @@ fn log_list(plot: Plot, cut: Cut) -> Text {
 }
 
 fn income_table(plot: Plot, advice: Advice) -> Text {
+  rows = if plot.standing is none {
+    bare_income(plot, advice)
+  } else {
+    standing_income(plot, advice)
+  }
+
+  var notes = unthinned_notes(plot, advice.unthinned)
+  if plot.standing is not none { notes += next_planting_notes(plot, advice.next_planting) }
+  "EXPECTED INCOME, Rp\n{labeled_table(rows)}{notes}"
+}
+
+fn bare_income(plot: Plot, advice: Advice) -> List<List<Text>> {
   best = advice.best
   sales = best.cuts().sum(cut => cut.sales())
   costs = plot.costs.planting + best.upkeep_and_cutting(plot)
   land_value = best.land_value(plot)
-  rows: List<List<Text>> = [
+  [
     ["Sales from one planting", sales.with_commas()],
     ["Planting, upkeep and cutting", costs.with_commas()],
     ["Net income from one planting", (sales - costs).with_commas()],
@@ -141,7 +166,27 @@ fn income_table(plot: Plot, advice: Advice) -> Text {
       rounded(advice.unthinned.land_value(plot)),
     ],
   ]
-  "EXPECTED INCOME, Rp\n{labeled_table(rows)}{unthinned_notes(plot, advice.unthinned)}"
+}
+
+fn standing_income(plot: Plot, advice: Advice) -> List<List<Text>> {
+  best = advice.best
+  sales = best.cuts().sum(cut => cut.sales())
+  costs = best.upkeep_and_cutting(plot)
+  [
+    ["Sales to come", sales.with_commas()],
+    ["Upkeep and cutting to come", costs.with_commas()],
+    ["Net income to come", (sales - costs).with_commas()],
+    [
+      "  discounted at {plot.discount_percent}% a year",
+      rounded(best.value_from(plot, plot.today())),
+    ],
+    ["Land value, replanting forever", rounded(advice.next_planting.land_value(plot))],
+    ["Trees and land today", rounded(best.worth_today(plot, advice.next_planting))],
+    [
+      "  if left unthinned, and felled at age {advice.unthinned.harvest.age}",
+      rounded(advice.unthinned.worth_today(plot, advice.next_planting)),
+    ],
+  ]
 }
 
 fn unthinned_notes(plot: Plot, unthinned: Schedule) -> Text {
@@ -152,6 +197,19 @@ fn unthinned_notes(plot: Plot, unthinned: Schedule) -> Text {
 
   if unthinned.outgrows_crowding_data(plot) {
     notes += "The never-thinned stand outgrows the crowding data, so its value may be overstated.\n"
+  }
+
+  notes
+}
+
+fn next_planting_notes(plot: Plot, next_planting: Schedule) -> Text {
+  var notes = ""
+  if next_planting.is_limited_by_growth_data(plot) {
+    notes += "The next planting's harvest age is limited by the growth data.\n"
+  }
+
+  if next_planting.outgrows_crowding_data(plot) {
+    notes += "The next planting outgrows the crowding data.\n"
   }
 
   notes
