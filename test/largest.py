@@ -30,3 +30,13 @@ assert "0 thinned + 0 lost + 1,000,000 felled = 1,000,000 planted" in printed, p
 
 # Each trunk is a cylinder that's 6 m thick and 60 m long.
 assert re.search(r"Sales from one planting +1,696,460,03", printed), printed
+
+# Trees that are already 3 m thick at age 1 grow to twice that, and sell for four times as much.
+# That's the largest sum that any plot can reach.
+plot["growth"].insert(0, {"age": 1, "diameter_cm": 0, "height_m": 0})
+plot["standing"] = {"age": 1, "trees": 1_000_000, "diameter_cm": 300}
+pathlib.Path("plot.json").write_text(json.dumps(plot))
+printed = subprocess.check_output([os.environ["PROGRAM"], "plot.json", *options], text=True)
+
+assert "So far: 0 thinned, 0 lost, 1,000,000 standing at age 1\n" in printed, printed
+assert re.search(r"Sales to come +6,785,840,13", printed), printed

@@ -13,7 +13,7 @@ import subprocess
 EXAMPLE = pathlib.Path(__file__).parent.parent / "examples" / "plot.json"
 
 Cut = collections.namedtuple("Cut", "age lost standing trees sales costs net")
-Planting = collections.namedtuple("Planting", "cuts present_value land_value peak_basal_area thinnings")
+Planting = collections.namedtuple("Planting", "cuts present_value land_value worth peak_basal_area thinnings")
 Felling = collections.namedtuple("Felling", "age cash cost")
 
 
@@ -71,15 +71,39 @@ def schedules(rules, first_age, harvest_age, count):
                 yield {age: share, **rest}
 
 
+def today_of(plot):
+    """Bare land is like seedlings of age 0."""
+    seedlings = {"age": 0, "trees": plot["trees_planted"]}
+    return {"thinned": [], **plot.get("standing", seedlings)}
+
+
+def keeps_to_rules(plot, ages):
+    """Whether thinnings at these ages may follow those that were made."""
+    rules, today = plot["thinning"], today_of(plot)
+    made = [past["age"] for past in today["thinned"]]
+    return all(
+        age >= today["age"]
+        and age >= rules["first_age"]
+        and len(made) + len(ages) <= rules["max_count"]
+        and all(abs(age - other) >= rules["min_years_apart"] for other in made + ages[:i])
+        for i, age in enumerate(ages)
+    )
+
+
 def best_of(plantings, printed_cuts):
     """A tie goes to the earliest harvest, then the fewest thinnings, and then the program's choice."""
-    most = max(planting.land_value for planting in plantings)
-    tied = [each for each in plantings if math.isclose(each.land_value, most, rel_tol=1e-13)]
+    most = max(planting.worth for planting in plantings)
+    tied = [each for each in plantings if math.isclose(each.worth, most, rel_tol=1e-13)]
     return min(tied, key=lambda each: (each.cuts[-1].age, len(each.cuts), each.cuts != printed_cuts))
 
 
-def advise(plot, printed_cuts):
-    """Returns the best planting, the best unthinned one, and a felling of the best at each age."""
+def advise(plot, printed_cuts, next_planting=None):
+    """Returns the best planting, the best unthinned one, and a felling of the best at each age.
+
+    Amounts are discounted to today. Only standing trees have a `next_planting`.
+    """
+    today = today_of(plot)
+    now = today["age"]
     growth = plot["growth"]
     if growth[0]["age"] > 0:
         growth = [{"age": 0, "diameter_cm": 0, "height_m": 0}] + growth
@@ -88,23 +112,25 @@ def advise(plot, printed_cuts):
     tree_value = functools.cache(lambda mm, cm: trunk_value(plot, mm, cm))
 
     def follow(thinnings, harvest_age):
-        trees, value, cuts = plot["trees_planted"], -costs["planting"], []
-        diameter = uncrowded("diameter_cm", 0)
+        trees, value, cuts = today["trees"], 0 if next_planting else -costs["planting"], []
+        diameter = today.get("diameter_cm", uncrowded("diameter_cm", 0))
         lost, millionths_lost, peak_basal_area = 0, 0, 0
-        for age in range(1, harvest_age + 1):
-            basal_area = trees * math.pi * (diameter / 200) ** 2 / plot["area_ha"]
-            peak_basal_area = max(peak_basal_area, basal_area)
-            growth_percent, loss_percent = (
-                read_curve(plot["crowding"], "basal_area_m2_per_ha", name, basal_area)
-                for name in ["growth_percent", "loss_percent"]
-            )
-            full_growth = uncrowded("diameter_cm", age) - uncrowded("diameter_cm", age - 1)
-            diameter += full_growth * growth_percent / 100
-            millionths_lost += trees * nearest(loss_percent * 10_000)
-            dying = nearest(millionths_lost / 1e6) - lost
-            trees, lost = trees - dying, lost + dying
+        for age in range(now, harvest_age + 1):
+            cash = 0
+            if age > now:
+                basal_area = trees * math.pi * (diameter / 200) ** 2 / plot["area_ha"]
+                peak_basal_area = max(peak_basal_area, basal_area)
+                growth_percent, loss_percent = (
+                    read_curve(plot["crowding"], "basal_area_m2_per_ha", name, basal_area)
+                    for name in ["growth_percent", "loss_percent"]
+                )
+                full_growth = uncrowded("diameter_cm", age) - uncrowded("diameter_cm", age - 1)
+                diameter += full_growth * growth_percent / 100
+                millionths_lost += trees * nearest(loss_percent * 10_000)
+                dying = nearest(millionths_lost / 1e6) - lost
+                trees, lost = trees - dying, lost + dying
+                cash -= costs["upkeep_per_year"]
 
-            cash = -costs["upkeep_per_year"]
             cut = trees if age == harvest_age else trees * thinnings.get(age, 0) // 100
             if cut > 0 or age == harvest_age:
                 price = tree_value(nearest(diameter * 10), nearest(uncrowded("height_m", age) * 100))
@@ -113,23 +139,29 @@ def advise(plot, printed_cuts):
                 cuts.append(Cut(age, newly_lost, trees, cut, sales, bill, sales - bill))
                 cash += sales - bill
                 trees -= cut
-            value += cash / interest**age
-        return Planting(cuts, value, value / (1 - interest**-harvest_age), peak_basal_area, thinnings)
+            value += cash / interest ** (age - now)
+        if next_planting:
+            land_value = next_planting.land_value
+            worth = value + land_value / interest ** (harvest_age - now)
+        else:
+            worth = land_value = value / (1 - interest**-harvest_age)
+        return Planting(cuts, value, land_value, worth, peak_basal_area, thinnings)
 
     plantings = [
         follow(thinnings, harvest_age)
-        for harvest_age in range(1, growth[-1]["age"] + 1)
+        for harvest_age in range(max(now, 1), growth[-1]["age"] + 1)
         for thinnings in schedules(rules, rules["first_age"], harvest_age, rules["max_count"])
+        if keeps_to_rules(plot, list(thinnings))
     ]
     best = best_of(plantings, printed_cuts)
     unthinned = best_of([planting for planting in plantings if len(planting.cuts) == 1], [])
 
     # The cost is the fall in the value of all plantings when just the first is cut short.
     fellings = []
-    for age in range(1, best.cuts[-1].age + 1):
+    for age in range(max(now, 1), best.cuts[-1].age + 1):
         short = follow(best.thinnings, age)
-        value = short.present_value + best.land_value / interest**age
-        fellings.append(Felling(age, short.cuts[-1].net, (best.land_value - value) * interest**age))
+        value = short.present_value + best.land_value / interest ** (age - now)
+        fellings.append(Felling(age, short.cuts[-1].net, (best.worth - value) * interest ** (age - now)))
     return best, unthinned, fellings
 
 
@@ -143,7 +175,7 @@ def section(printed, title):
 
 
 def read_cuts(printed):
-    rows = [line.split() for line in section(printed, "SCHEDULE")[1:-1]]
+    rows = [line.split() for line in section(printed, "SCHEDULE") if line.startswith(("Thin", "Fell"))]
     return [Cut(*map(int, row[1:5] + row[6:])) for row in rows]
 
 
@@ -152,9 +184,22 @@ def check_schedule(printed, plot, best):
     assert re.findall(r"\d+", printed.splitlines()[0]) == [str(cut.age) for cut in best.cuts]
 
     *thinnings, harvest = best.cuts
-    thinned, lost = sum(cut.trees for cut in thinnings), sum(cut.lost for cut in best.cuts)
+    today = today_of(plot)
+    thinned = sum(past["trees"] for past in today["thinned"])
+    lost = plot["trees_planted"] - thinned - today["trees"]
+    so_far = f"So far: {thinned} thinned {lost} lost {today['trees']} standing at age {today['age']}"
+    assert (section(printed, "SCHEDULE")[0] == so_far) == ("standing" in plot), so_far
+
+    thinned += sum(cut.trees for cut in thinnings)
+    lost += sum(cut.lost for cut in best.cuts)
     fates = f"{thinned} thinned + {lost} lost + {harvest.trees} felled"
     assert section(printed, "SCHEDULE")[-1] == f"{fates} = {plot['trees_planted']} planted", fates
+
+
+def check_next_planting(printed, next_planting):
+    line = printed.splitlines()[1]
+    assert line.startswith("Next planting: ")
+    assert re.findall(r"\d+", line) == [str(cut.age) for cut in next_planting.cuts], next_planting
 
 
 def check_warnings(printed, plot, best):
@@ -164,16 +209,23 @@ def check_warnings(printed, plot, best):
     if best.peak_basal_area > plot["crowding"][-1]["basal_area_m2_per_ha"]:
         expected.append(f"The stand reaches {best.peak_basal_area:.1f} m2/ha")
     if best.land_value <= 0:
-        expected.append("Teak doesn't pay")
+        expected.append("This plan still assumes" if "standing" in plot else "only loses the least")
+    assert ("Teak doesn't pay" in printed) == (best.land_value <= 0)
     assert printed.count("WARNING") == len(expected), expected
     assert all(words in printed for words in expected), expected
 
 
-def check_data_limits(printed, plot, best, unthinned):
+def check_data_limits(printed, plot, best, unthinned, next_planting):
     """Each schedule that the report values is flagged just where it runs out of data."""
     above_schedule = printed[: printed.index("SCHEDULE")]
     below_income = "\n".join(section(printed, "EXPECTED INCOME"))
-    for planting, words in [(best, above_schedule), (unthinned, below_income)]:
+    of_unthinned, _, of_next = below_income.partition("The next planting")
+    flagged = [(best, above_schedule), (unthinned, of_unthinned)]
+    if next_planting:
+        flagged.append((next_planting, of_next))
+    else:
+        assert "next planting" not in printed.lower()
+    for planting, words in flagged:
         is_limited = planting.cuts[-1].age == plot["growth"][-1]["age"]
         is_beyond = planting.peak_basal_area > plot["crowding"][-1]["basal_area_m2_per_ha"]
         assert ("limited by the growth data" in words) == is_limited, words
@@ -182,16 +234,20 @@ def check_data_limits(printed, plot, best, unthinned):
 
 def check_income(printed, plot, best, unthinned):
     sales = sum(cut.sales for cut in best.cuts)
-    upkeep = best.cuts[-1].age * plot["costs"]["upkeep_per_year"]
-    costs = plot["costs"]["planting"] + upkeep + sum(cut.costs for cut in best.cuts)
-    discounted = [
-        best.present_value,
-        best.land_value,
-        best.land_value / plot["area_ha"],
-        best.land_value * plot["discount_percent"] / 100,
-        unthinned.land_value,
-    ]
-    lines = [line for line in section(printed, "EXPECTED INCOME") if "never-thinned" not in line]
+    upkeep = (best.cuts[-1].age - today_of(plot)["age"]) * plot["costs"]["upkeep_per_year"]
+    costs = upkeep + sum(cut.costs for cut in best.cuts)
+    if "standing" in plot:
+        discounted = [best.present_value, best.land_value, best.worth, unthinned.worth]
+    else:
+        costs += plot["costs"]["planting"]
+        discounted = [
+            best.present_value,
+            best.land_value,
+            best.land_value / plot["area_ha"],
+            best.land_value * plot["discount_percent"] / 100,
+            unthinned.land_value,
+        ]
+    lines = [line for line in section(printed, "EXPECTED INCOME") if not line.startswith("The ")]
     amounts = [int(line.split()[-1]) for line in lines]
     assert amounts[:3] == [sales, costs, sales - costs], (sales, costs)
     for amount, value in zip(amounts[3:], discounted, strict=True):
@@ -200,10 +256,13 @@ def check_income(printed, plot, best, unthinned):
 
 
 def read_early_table(printed):
+    if "FELLING EARLY" not in printed:
+        return []
     return [[int(cell) for cell in line.split()] for line in section(printed, "FELLING EARLY")[2:]]
 
 
-def check_early_table(printed, fellings):
+def check_early_table(printed, plot, fellings):
+    assert ("FELLING EARLY" not in printed) == (fellings[-1].age == today_of(plot)["age"])
     rows = read_early_table(printed)
     shown = [felling for felling in fellings[:-1] if felling.cash > 0]
     assert [row[:2] for row in rows] == [[felling.age, felling.cash] for felling in shown], shown
@@ -266,7 +325,7 @@ def check_expense(best, fellings, rupiah, age):
     elif thinning_cash[age] >= rupiah:
         expected = f"That year's thinning {raises(thinning_cash[age])}. Keep to the schedule."
     else:
-        expected = f"Felling then {raises(fellings[age - 1].cash)}. "
+        expected = f"Felling then {raises(fellings[age - fellings[0].age].cash)}. "
         if not enough:
             expected += "No later felling up to the planned harvest raises enough."
         elif enough[0].age == age:
@@ -292,35 +351,42 @@ def check_expense(best, fellings, rupiah, age):
 
 def telling_expenses(best, fellings):
     """Returns amounts and ages on both sides of where the answer changes."""
-    middle = fellings[len(fellings) // 2]
-    edges = [(cut.net, age) for cut in best.cuts for age in [cut.age - 1, cut.age] if age > 0] + [
+    first_age, middle = fellings[0].age, fellings[len(fellings) // 2]
+    edges = [(cut.net, age) for cut in best.cuts for age in [cut.age - 1, cut.age] if age >= first_age] + [
         (middle.cash, middle.age),
-        (middle.cash, 1),
-        (max(felling.cash for felling in fellings), 1),
+        (middle.cash, first_age),
+        (max(felling.cash for felling in fellings), first_age),
         (best.cuts[-1].net, best.cuts[-1].age + 1),
-        (best.cuts[0].net, 1),
+        (best.cuts[0].net, first_age),
         (best.cuts[0].net, best.cuts[0].age + 1),
-        (fellings[best.cuts[0].age - 1].cash, best.cuts[0].age + 1),
+        (fellings[best.cuts[0].age - first_age].cash, best.cuts[0].age + 1),
     ]
     return sorted({(max(cash + extra, 1), age) for cash, age in edges for extra in [0, 1]})
 
 
-def compare(plot):
-    """Returns the report, and the answers to the expenses that were tried."""
+def compare(plot, next_planting=None):
+    """Returns the best planting, and the report with the answers to the expenses that were tried."""
     pathlib.Path("plot.json").write_text(json.dumps(plot))
     printed = run()
-    best, unthinned, fellings = advise(plot, read_cuts(printed))
+    best, unthinned, fellings = advise(plot, read_cuts(printed), next_planting)
     try:
         check_schedule(printed, plot, best)
+        if next_planting:
+            check_next_planting(printed, next_planting)
         check_warnings(printed, plot, best)
-        check_data_limits(printed, plot, best, unthinned)
+        check_data_limits(printed, plot, best, unthinned, next_planting)
         check_income(printed, plot, best, unthinned)
-        check_early_table(printed, fellings)
+        check_early_table(printed, plot, fellings)
         answers = [check_expense(best, fellings, *due) for due in telling_expenses(best, fellings)]
     except AssertionError:
         print(json.dumps(plot), printed, sep="\n")
         raise
-    return printed + "\n".join(answers)
+    return best, printed + "\n".join(answers)
+
+
+def compare_bare_and_standing(plot, standing):
+    next_planting, bare_report = compare(plot)
+    return bare_report, compare({**plot, "standing": standing}, next_planting)[1]
 
 
 def generated_plot(seed):
@@ -383,15 +449,39 @@ def generated_plot(seed):
     }
 
 
+def generated_standing(seed, plot):
+    """Returns trees of any age that the plot allows, whose past thinnings keep to no rules."""
+    rng = random.Random(f"standing {seed}")
+    last = plot["growth"][-1]
+    age = rng.randint(1, rng.choice([last["age"], (last["age"] + 1) // 2]))
+    left, thinned = plot["trees_planted"], []
+    for past in sorted(rng.sample(range(1, age + 1), min(age, rng.choice([0, 0, 1, 1, 2, 4])))):
+        if left > 1:
+            thinned.append({"age": past, "trees": rng.randint(1, max(left // rng.choice([2, 10]), 1))})
+            left -= thinned[-1]["trees"]
+    return {
+        "age": age,
+        "trees": rng.choice([left, rng.randint(1, left)]),
+        "diameter_cm": last["diameter_cm"] * age / last["age"] * rng.uniform(0.3, 1.5),
+        **({"thinned": thinned} if thinned else {}),
+    }
+
+
 # The example, with fewer years and choices so that the model can try them all.
 example = json.loads(EXAMPLE.read_text())
 rules = {**example["thinning"], "max_count": 2, "step_percent": 25}
-compare({**example, "growth": example["growth"][:6], "thinning": rules})
+compare_bare_and_standing(
+    {**example, "growth": example["growth"][:6], "thinning": rules},
+    {"age": 15, "trees": 330, "diameter_cm": 20.4, "thinned": [{"age": 14, "trees": 90}]},
+)
 compare({**example, "growth": example["growth"][:5], "thinning": rules, "discount_percent": 14})
 compare({**example, "growth": example["growth"][:4], "area_ha": 0.01, "trees_planted": 23})
 
 # The generated plots have to reach every kind of schedule, warning and answer.
-reports = [compare(generated_plot(seed)) for seed in range(200)]
+plots = [generated_plot(seed) for seed in range(200)]
+reports, standing_reports = zip(
+    *(compare_bare_and_standing(plot, generated_standing(seed, plot)) for seed, plot in enumerate(plots))
+)
 for pattern in [
     "Don't thin",
     r"Thin at age \d+\.",
@@ -423,3 +513,24 @@ for pattern in [
     r"\d\. No later planned",
 ]:
     assert any(re.search(pattern, report) for report in reports), pattern
+
+for pattern in [
+    r"standing at age (\d+)\n.*\nThin +\1 ",
+    r"standing at age (\d+)\n.*\nFell +\1 ",
+    r"So far: [1-9].*\n.*\nThin",
+    r"\AThin at ages",
+    "This harvest age is limited by the growth data",
+    "the crowding data ends",
+    "still assumes replanting",
+    "never-thinned harvest age is limited",
+    "never-thinned stand outgrows",
+    "next planting's harvest age is limited",
+    "next planting outgrows",
+    "No earlier harvest",
+    "comes by then",
+    "That year's thinning",
+    "It costs Rp",
+    "felling first raises enough",
+    "If it can wait the planned thinning",
+]:
+    assert any(re.search(pattern, report) for report in standing_reports), pattern
