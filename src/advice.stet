@@ -24,14 +24,16 @@ spec fn has_no_early_gain(plot: Plot, planned: Schedule, next: Schedule) -> Bool
 }
 
 pub fn advise(plot: Plot, width: Width = search.default_width) -> Advice {
-  claim result.best.planted == plot.trees_planted
+  claim result.best.planted == plot.trees_planted and result.best.so_far == plot.so_far()
   claim result.best.max_percent == plot.thinning.max_percent
 
   // The advice is for this very plot, so all that `follow` claims holds of it.
   claim identical(result.best, schedule.follow(plot, result.best.choices, result.best.harvest.age))
 
   // No cut is advised for a past year.
-  claim every cut in result.best.cuts() { cut.age >= plot.today() }
+  claim if plot.standing is some(today) {
+    every cut in result.best.cuts() { cut.age >= today.age }
+  }
 
   // However narrow the search, the advised thinnings keep to the adviser's rules.
   claim result.best.keeps_to_rules(plot)
@@ -59,8 +61,14 @@ pub fn advise(plot: Plot, width: Width = search.default_width) -> Advice {
     if plot.standing is none { result.unthinned } else { result.next_planting },
   )
 
-  // Bare land is replanted on the advised schedule itself.
+  // The next planting is chosen as if the land were bare today.
   claim if plot.standing is none { identical(result.next_planting, result.best) }
+  claim if plot.standing is not none {
+    identical(
+      result.next_planting,
+      best_of(plot.cleared(), search.propose(plot.cleared(), width), none),
+    )
+  }
 
   proposals = search.propose(plot, width)
   var next: Schedule? = none, next_exact_through: Age? = none
@@ -96,6 +104,16 @@ fn cost_of_felling(plot: Plot, planned: Schedule, next: Schedule?, age: Age) -> 
 }
 
 fn best_of(plot: Plot, proposals: [Proposal], next: Schedule?) -> Schedule {
+  claim plot.first_harvest_age() <= result.harvest.age <= plot.last_age()
+  claim result.so_far == plot.so_far()
+  claim every cut in result.thinnings { cut.age >= plot.today() }
+  claim identical(result, schedule.follow(plot, result.choices, result.harvest.age))
+  claim if every proposal in proposals { schedule.are_allowed(proposal.choices, plot) } {
+    result.keeps_to_rules(plot)
+  }
+
+  claim has_no_early_gain(plot, result, next else result)
+
   proposal = proposals.max_by(proposal => {
     worth(plot, schedule.follow(plot, proposal.choices, proposal.harvest_age), next)
   }) else panic("the growth data has at least one year")
@@ -112,7 +130,9 @@ fn without_early_gain(
   next: Schedule?,
 ) -> Schedule {
   claim result.planted == plot.trees_planted and result.max_percent == plot.thinning.max_percent
-  claim result.harvest.age <= plot.last_age()
+  claim plot.first_harvest_age() <= result.harvest.age <= plot.last_age()
+  claim result.so_far == plot.so_far()
+  claim every cut in result.thinnings { cut.age >= plot.today() }
   claim result.thinnings.size <= choices.size
   claim if schedule.are_allowed(choices, plot) { result.keeps_to_rules(plot) }
   claim has_no_early_gain(plot, result, next else result)

@@ -156,7 +156,7 @@ pub fn Plot.first_harvest_age(self) -> Age { @standing?.age else 1 }
 pub data SoFar { thinned: Trees, lost: Trees, standing: Trees }
 
 pub fn Plot.so_far(self) -> SoFar {
-  claim result.thinned == @past_thinnings().sum(past => past.trees)
+  claim result.thinned == (@standing?.thinned else []).sum(past => past.trees)
   claim result.standing == (@standing?.trees else @trees_planted)
   claim result.thinned + result.lost + result.standing == @trees_planted
 

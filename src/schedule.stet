@@ -72,7 +72,7 @@ spec fn gone(cuts: [Cut]) -> Int { cuts.sum(cut => cut.trees) + cuts.sum(cut => 
 // already made.
 pub spec fn Schedule.keeps_to_rules(self, plot: Plot) -> Bool {
   rules = plot.thinning
-  made = plot.past_thinnings()
+  made = plot.standing?.thinned else []
   (@thinnings.is_empty() or made.size + @thinnings.size <= rules.max_count)
     and (every cut in @thinnings { cut.age >= rules.first_age })
     and (every cut in @thinnings {
