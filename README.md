@@ -3,7 +3,8 @@
 Finds when to thin and fell a teak plot, for the best long-run value from the land. It grows the
 stand year by year, cuts each trunk into its most valuable logs, and compares schedules by the value
 of the land if it's replanted forever (Faustmann's formula). It prints the best schedule, the
-expected income, and the cost of felling at each earlier age.
+expected income, and the cost of felling at each earlier age. It can start from bare land, or from
+trees that are already standing.
 
 ## Running it
     stet build
@@ -61,6 +62,50 @@ is in whole rupiah at today's prices, for the whole plot. A curve's rows are joi
 | `prices` | Each class's `name`, the `min_diameter_cm` of a log's small end, the `lengths_m` that are bought, and the `rupiah_per_m3` after hauling. Diameters and lengths have at most one decimal. |
 | `costs` | `planting`, `upkeep_per_year`, `per_cut` for each thinning or harvest, and `per_tree_cut`. Each is 0 if left out. |
 | `thinning` | `max_percent` is the allowed share of the standing trees. Shares are tried in steps of `step_percent` (10 if left out), at most `max_count` times (3), from `first_age` (1), and at least `min_years_apart` (1) from each other. |
+| `standing` | The trees in the ground today, as below. If it's left out, the land is bare. |
+
+## A plot that's already standing
+Add what's there today to the plot file, as in this line for the example:
+
+    "standing": {"age": 15, "trees": 330, "diameter_cm": 20.4,
+      "thinned": [{"age": 8, "trees": 100}, {"age": 14, "trees": 90}]}
+
+Today is the end of year `age`, after its growth, losses and upkeep, and a cut may come today.
+`thinned` lists past thinnings, and may be left out. They count toward `max_count` and
+`min_years_apart`, but are accepted even if they broke the rules. Planted trees that are neither
+thinned nor standing were lost.
+
+The advice is the plan whose trees and land are worth most today. Past money doesn't count, and after
+the harvest the land is replanted forever on the best schedule from bare land:
+
+    Thin at age 17. Fell at age 21.
+    Next planting: Thin at ages 10, 13 and 21. Fell at age 30.
+
+    SCHEDULE
+    So far: 190 thinned, 30 lost, 330 standing at age 15
+    Work  Age  Lost  Standing  Cut  Share     Sales Rp   Costs Rp       Net Rp
+    Thin   17    10       320  128    40%   33,779,584  2,030,000   31,749,584
+    Fell   21     6       186  186    all  122,184,330  2,610,000  119,574,330
+    318 thinned + 46 lost + 186 felled = 550 planted
+
+The first row's `Lost` counts from today, and the sum includes the past. The income is what's to come:
+
+    EXPECTED INCOME, Rp
+    Sales to come                              155,963,914
+    Upkeep and cutting to come                   7,040,000
+    Net income to come                         148,923,914
+      discounted at 6% a year                  110,585,271
+    Land value, replanting forever              80,170,719
+    Trees and land today                       167,102,465
+      if left unthinned, and felled at age 21  148,432,713
+
+`Trees and land today` is the discounted income, plus the land value discounted from the harvest. Notes
+under the table also say if the next planting is limited by the growth data, or outgrows the crowding
+data.
+
+The plot is refused unless `age` is from 1 to the growth data's last age, `diameter_cm` is above 0 and
+at most 300, past thinnings' ages rise from 1 up to `age`, and the counts of trees are each at least 1
+and together at most `trees_planted`. An `--at-age` before today is refused too.
 
 ## Loose thinning rules
 Every allowed schedule is compared, as long as there are at most a million (`--search-width`). The
@@ -68,18 +113,20 @@ example takes under 2 seconds and 200 MB. Past that, the search keeps only the b
 nearly alike, and warns that a better schedule may exist. On the example, a search with a hundredth
 of the usual width comes within 1% of the best land value, but that's no guarantee. Ten thinnings in
 5% steps over 80 years take half a minute, and steps of 1% take minutes. A smaller width is quicker.
+A standing plot takes two searches, one for its trees and one for the next planting.
 
 ## How sure it is
 **Proved,** for every plot, in every run that finishes:
-- The trees thinned, lost and finally felled add up exactly to the number planted.
-- No thinning removes more than the allowed share of the trees then standing, or clears the plot.
+- The trees thinned, lost and finally felled, past and future, add up exactly to the number planted.
+- No cut is advised for a past year.
+- No advised thinning removes more than the allowed share of the trees then standing, or clears the plot.
 - The advised thinnings come in order and before the harvest, and keep to `max_count`, `first_age`
-  and `min_years_apart`, however narrow the search.
+  and `min_years_apart`, counting those already made, however narrow the search.
 - The advised harvest is never past the end of the growth data, and is flagged as limited by that data
   exactly when it's at the end.
 - The other warnings are raised exactly when the stand's peak basal area is past the crowding data,
-  the land value is 0 or less, or the search says that it dropped schedules. Working out those three
-  is only tested.
+  the land value is 0 or less, or the search for this planting or the next says that it dropped
+  schedules. Working out those three, and the age in that last warning, is only tested.
 - Each log that's cut lies between the stump and the top of the taper curve, has a length and an upper
   end that its class accepts, and sells for its volume times that class's price, to the nearest rupiah.
   No wood is sold twice, and no other choice of such logs, cut at any 10 cm marks, sells for more.
@@ -98,16 +145,17 @@ of the usual width comes within 1% of the best land value, but that's no guarant
   brought forward wherever it would be. Working out that cost is only tested.
 
 **Only tested:**
-- That the schedule is the best one. It's compared with trying every schedule on small generated
-  plots.
-- The never-thinned comparison, and the notes under it.
+- That the schedule is the best one, and that a standing plot's plan is worth most today. Each is
+  compared with trying every schedule on small generated plots.
+- The never-thinned comparison, the notes under it, and those on the next planting.
 - Growth, losses, income, and the cash and the cost of felling early.
-- Reading the plot file, and the values of fields that are left out.
+- Reading the plot file, the values of fields that are left out, and refusing an expense before today.
 - That the report prints these numbers and flags faithfully.
 
 test/model.py is a separate model that tries every schedule. On three versions of the example and 200
 generated plots, it checks the printed schedule, warnings, income, early fellings and the answers to
-expenses. Its plots are too small to narrow the search.
+expenses. All but two of them are tried both bare and with standing trees. Its plots are too small to
+narrow the search.
 
 **Checked at run time:** the ranges and order of the numbers in the plot file, and that no sum
 overflows.
