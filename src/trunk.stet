@@ -122,6 +122,7 @@ fn Shape.offers_at(self, plot: Plot, start: Size) -> List<Log> {
 
   var logs = List<Log>()
   for price_row, price in plot.prices {
+    // So far, the logs are exactly those that the earlier price classes would take.
     invariant every log in logs { @has_buyer(plot, log) }
     invariant every log: Log {
       if log.start == start and @has_buyer(plot, log) and log.price_row < price_row {
