@@ -5,22 +5,25 @@ None.
 
 ## Rules that must always hold
 1. The trees thinned, lost and finally felled, past and future, add up exactly to the number planted.
-2. No advised thinning removes more than the allowed share of the trees standing just before it.
+2. No advised thinning removes more than the allowed share of the trees standing just before it. That
+   includes the one that `--fewest-trees` names.
 3. A best harvest age at the end of the growth data is flagged as limited by that data: in the
    advice, in the never-thinned comparison and in the next planting.
 4. No other way of cutting a trunk would sell for more, and no wood is sold twice.
 5. No allowed schedule gives the land more value than the advised one, and on a standing plot no
    allowed plan is worth more today, unless the report says that it couldn't compare them all.
 6. Felling early is never shown as a gain.
-7. The advised thinnings come in order and before the harvest, and keep to `max_count`, `first_age`
+7. The planned thinnings come in order and before the harvest, and keep to `max_count`, `first_age`
    and `min_years_apart`, counting those already made.
-8. A family is never told that too little cash will do, to fell the plot in a year whose thinning
-   would cover the expense, or that no later felling up to the harvest will do when one would.
+8. A family is never told that too little cash will do, to fell the plot in a year whose planned
+   thinning would cover the expense, or that no later felling up to the harvest will do when one would.
 9. A family is never offered an early felling for an expense without being told of the first later
    planned cut that would cover it, or that there is none.
 10. A family is never told to keep to the schedule for an expense when the cut that's named raises too
     little.
 11. No cut is advised for a past year.
+12. The thinning that `--fewest-trees` names covers the expense, and one tree fewer wouldn't.
+13. `--fewest-trees` adds at most one line, at the end, and changes nothing else in the report.
 
 ## Other rules that a user would notice
 - Ages are whole years. A year's growth and losses follow from the basal area that it starts with,
@@ -58,13 +61,18 @@ None.
   plot it starts at today's age, and the section is left out if the plan is to fell today.
 - An expense before the harvest is met by that year's planned thinning if that's enough, and otherwise
   by felling the whole plot. Income from earlier thinnings is taken to be spent, and no extra thinning
-  is offered. An expense is a surprise, so no year before it is offered either.
-- An answer that names a felling that raises enough, before the planned harvest, ends with the first
+  is offered without `--fewest-trees`. An expense is a surprise, so no year before it is offered.
+- An answer that names a felling that raises enough, before the planned harvest, goes on to the first
   planned cut after the expense's age whose own net cash is enough, or says that there's none. Cuts
   aren't added together. No other answer has that line.
 - An expense at or after the planned harvest is compared with that harvest's cash alone. If it's too
   little, the answer says so, and that no later harvest was tried. If it's enough and the expense comes
   in a later year, the answer says that the cash has to be saved.
+- `--fewest-trees` says that no thinning can cover an expense that would take more than `max_percent`
+  of the trees. Its thinning needn't keep to `step_percent`, `max_count`, `first_age` or
+  `min_years_apart`.
+- That thinning takes the place of the year's planned one, but not of one that `standing` says was made
+  today. It's then a cut of its own, with its own `per_cut` and its own share of the trees that are left.
 - `"standing": null` means bare land, as if it were left out.
 - A plot file with an unknown name is refused. So is one beyond 200 years, 300 cm, 60 m, a million
   trees, 10,000 ha, Rp 1 billion for a m3 or a tree, or Rp 1 trillion for any other cost. The discount
