@@ -1,7 +1,8 @@
 // How the plot can meet a family expense. Income from earlier thinnings is taken to be spent.
 import ./early { EarlyHarvest }
+import ./money
 import ./plot { Age, Plot }
-import ./schedule { Schedule }
+import ./schedule { Cut, Schedule }
 
 // `age` is the trees' age when the money is needed.
 pub data Expense { rupiah: Amount, age: DueAge }
@@ -173,4 +174,31 @@ fn shortest_wait(best: Schedule, expense: Expense) -> Wait {
 
   cash = best.harvest.net()
   if cash >= expense.rupiah { :until_harvest(cash) } else { :in_vain }
+}
+
+// A thinning in the year of an expense, just to pay for it. It replaces that year's planned one.
+pub type SmallestThinning =
+  | not_needed  // That year's planned thinning is enough, or the planned harvest comes by then.
+  | enough(Cut)
+  | none_enough
+
+// Of the thinning rules, only the allowed share applies, since an expense can't choose its year.
+pub fn smallest_thinning(plot: Plot, best: Schedule, expense: Expense) -> SmallestThinning {
+  require expense.age >= plot.today()
+
+  if expense.age >= best.harvest.age { return :not_needed }
+  if best.thinnings.any(cut => cut.age == expense.age and cut.net() >= expense.rupiah) {
+    return :not_needed
+  }
+
+  felling = best.felled_at(plot, expense.age).harvest
+  net_per_tree = felling.timber.rupiah - plot.costs.per_tree_cut
+  most_trees = felling.standing * plot.thinning.max_percent / 100
+
+  // This also rules out trees that don't pay for their own cutting, and an expense that's so large
+  // that adding `per_cut` to it would overflow.
+  if most_trees * net_per_tree - plot.costs.per_cut < expense.rupiah { return :none_enough }
+
+  trees = (expense.rupiah + plot.costs.per_cut).ceil_div(net_per_tree)
+  :enough(Cut { ..felling, trees, costs: money.cost_of_cut(plot.costs, trees) })
 }
