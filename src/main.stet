@@ -1,4 +1,4 @@
-// teak PLOT [--expense RUPIAH --at-age YEARS] [--search-width N]
+// teak PLOT [--expense RUPIAH --at-age YEARS [--fewest-trees]] [--search-width N]
 //
 // Exits with 2 if the command line or the plot is wrong, and with 3 if the output was lost.
 import cli
@@ -15,8 +15,11 @@ data Options {
   plot_file: cli.File,  // a JSON file with the plot's curves, prices and rules
   expense: Amount?,  // a family expense that the plot has to pay for
   at_age: DueAge?,  // the trees' age when that money is needed
+  fewest_trees: Bool,  // also say how few trees could be thinned to pay the expense
   search_width: search.Width = search.default_width,  // how many schedules to grow side by side
-} where (expense is none) == (at_age is none), "--expense and --at-age go together"
+}
+  where (expense is none) == (at_age is none), "--expense and --at-age go together",
+    not fewest_trees or expense is not none, "--fewest-trees needs --expense and --at-age"
 
 Options is cli.Cli {
   plot_file as "PLOT", expense as "--expense RUPIAH", at_age as "--at-age YEARS"
@@ -36,7 +39,8 @@ fn main() -> u8 {
     return complain(2, "--at-age can't be before the trees' age today, which is {land.today()}")
   }
 
-  text = report.full(land, advice.advise(land, options.search_width), options.family_expense())
+  advised = advice.advise(land, options.search_width)
+  text = report.full(land, advised, options.family_expense(), options.fewest_trees)
   io.with_stdout(add => add(text)) catch e { return complain(3, "the output is incomplete: {e}") }
 
   0

@@ -508,3 +508,36 @@ test "schedules that were dropped for either planting get one warning" with scen
     expect printed.count("too many schedules") == 1 and printed.contains("harvests after age 4.")
   })
 }
+
+test "--fewest-trees adds a line to the end of the report, and changes nothing else"
+    with scenarios {
+  set_time_limit(120s)
+  with_plot(samples.example_json.utf8_lossy(), () => {
+    command = "plot.json --expense 10000000 --at-age 15"
+    stdout = run_command(command).stdout
+      + "Thinning 41 of the 179 trees at age 15 raises Rp 10,135,705, which covers the expense.\n"
+    expect run_command("{command} --fewest-trees") == CommandResult { stdout }
+  })
+}
+
+test "--fewest-trees thins a standing plot today, though it was thinned last year" with scenarios {
+  set_time_limit(120s)
+  (rupiah, trees, cash) = each((10_173_282, 54, "10,173,282"), (10_173_283, 55, "10,375,565"))
+  thinned = `[{"age": 8, "trees": 100}, {"age": 14, "trees": 90}]`
+  with_plot(example_with(15, 330, 20.4, thinned), () => {
+    expect run_command("plot.json --expense {rupiah} --at-age 15 --fewest-trees").stdout
+      .ends_with("""
+        If it can wait, the planned thinning at age 17 raises Rp 31,749,584, with no early felling.
+        Thinning {trees} of the 330 trees at age 15 raises Rp {cash}, which covers the expense.
+
+        """)
+  })
+}
+
+test "--fewest-trees is refused without an expense" with scenarios {
+  with_plot(small_plot, () => {
+    result = run_command("plot.json --fewest-trees{each("", " --at-age 5")}")
+    expect result.exit_code == 2 and result.stdout == ""
+    expect result.stderr.lines()[0].contains("--expense")
+  })
+}

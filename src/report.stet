@@ -7,7 +7,12 @@ import ./money
 import ./plot { Age, Plot, SoFar, Tenths }
 import ./schedule { Cut, Schedule }
 
-pub fn full(plot: Plot, advice: Advice, family_expense: Expense?) -> Text {
+pub fn full(
+  plot: Plot,
+  advice: Advice,
+  family_expense: Expense?,
+  show_fewest_trees: Bool = false,
+) -> Text {
   land_value = advice.next_planting.land_value(plot)
   var top = headline(advice.best)
   if plot.standing is not none { top += "Next planting: {headline(advice.next_planting)}" }
@@ -25,7 +30,12 @@ pub fn full(plot: Plot, advice: Advice, family_expense: Expense?) -> Text {
     sections.push(expense_text(plot, advice.best, land_value, due))
   }
 
-  sections.join("\n")
+  var text = sections.join("\n")
+  if show_fewest_trees and family_expense is some(due) {
+    text += fewest_trees_line(plot, advice.best, due)
+  }
+
+  text
 }
 
 fn headline(best: Schedule) -> Text {
@@ -291,6 +301,18 @@ fn wait_text(best: Schedule, wait: Wait) -> Text {
   }
 
   "If it can wait, the planned {work} at age {cut_age} raises Rp {rupiah.with_commas()}, with no early felling."
+}
+
+// It's empty if the plan leaves no need for such a thinning.
+fn fewest_trees_line(plot: Plot, best: Schedule, due: Expense) -> Text {
+  match expense.smallest_thinning(plot, best, due) {
+    :not_needed => ""
+    :enough(cut) => {
+      trees = "{cut.trees.with_commas()} of the {cut.standing.with_commas()} trees"
+      "Thinning {trees} at age {cut.age} {raises(cut.net(), due)}.\n"
+    }
+    :none_enough => "No thinning at age {due.age} can cover the expense.\n"
+  }
 }
 
 fn raises(cash: Int, due: Expense) -> Text {

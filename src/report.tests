@@ -36,10 +36,23 @@ fn answer_lines(plot: Plot, best: Schedule, rupiah: Int, age: Int) -> List<Text>
     .map(line => "{line}")
 }
 
-// The same, on the schedule that's advised for the example.
-fn example_answer(rupiah: Int, due_age: Int) -> List<Text> {
+// The example, and the schedule that's advised for it.
+fn example_plan() -> (Plot, Schedule) {
   plot = samples.example()
-  best = schedule.follow(plot, [10, 13, 21].map(age => Choice { age, steps: 4 }), 30)
+  (plot, schedule.follow(plot, [10, 13, 21].map(age => Choice { age, steps: 4 }), 30))
+}
+
+// The same, when its growth data ends at age 26.
+fn short_example_plan() -> (Plot, Schedule) {
+  example = samples.example()
+  growth = example.growth[..5] + [GrowthRow { age: 26, diameter_cm: 37.2, height_m: 22.8 }]
+  plot = Plot { ..example, growth }
+  choices = [(10, 4), (13, 3), (19, 3)].map(((age, steps)) => Choice { age, steps })
+  (plot, schedule.follow(plot, choices, 21))
+}
+
+fn example_answer(rupiah: Int, due_age: Int) -> List<Text> {
+  (plot, best) = example_plan()
   answer_lines(plot, best, rupiah, due_age)
 }
 
@@ -69,13 +82,8 @@ test "a family that could fell later is told of the harvest, if no one thinning 
   expect example_answer(60_000_000, 12)[2] == wait
 }
 
-// This is the schedule that's advised for the example when its growth data ends at age 26.
 test "a family is told when no later planned cut would pay" {
-  example = samples.example()
-  growth = example.growth[..5] + [GrowthRow { age: 26, diameter_cm: 37.2, height_m: 22.8 }]
-  plot = Plot { ..example, growth }
-  choices = [(10, 4), (13, 3), (19, 3)].map(((age, steps)) => Choice { age, steps })
-  best = schedule.follow(plot, choices, 21)
+  (plot, best) = short_example_plan()
   in_vain = "No later planned thinning or harvest raises enough."
   expect answer_lines(plot, best, 125_000_000, 19) == [
     "Felling then raises Rp 129,207,600, which covers the expense.",
@@ -117,6 +125,32 @@ test "the harvest's cash has to be saved only for an expense in a later year" {
   expect example_answer(238_185_264, 30) == covers
   expect example_answer(238_185_264, each(31, Int.max_value()))
     == covers + ["That cash has to be saved until the expense is due."]
+}
+
+fn added_line(plan: (Plot, Schedule), rupiah: Int, age: Int) -> Text {
+  fewest_trees_line(plan.0, plan.1, Expense { rupiah, age })
+}
+
+test "a family is told of a larger thinning than the planned one, if it needs it" {
+  expect added_line(short_example_plan(), 16_000_000, 13)
+    == "Thinning 97 of the 301 trees at age 13 raises Rp 16,167,673, which covers the expense.\n"
+  expect added_line(example_plan(), 10_000_000, each(13, 30)) == ""
+}
+
+test "a family is told when the trees are too thin, or too many would have to go" {
+  expect added_line(example_plan(), 1_000_000, 4) == "No thinning at age 4 can cover the expense.\n"
+
+  // The example allows 40%, and each tree brings Rp 265,505 after its cutting.
+  expect added_line(example_plan(), 18_100_855, 15)
+    == "Thinning 71 of the 179 trees at age 15 raises Rp 18,100,855, which covers the expense.\n"
+  expect added_line(example_plan(), 18_100_856, 15)
+    == "No thinning at age 15 can cover the expense.\n"
+}
+
+test "the counts in a thinning for an expense have commas" {
+  plot = Plot { ..plain(), trees_planted: 3_000 }
+  expect added_line((plot, schedule.follow(plot, [], 10)), 39_270_000, 5)
+    == "Thinning 1,000 of the 3,000 trees at age 5 raises Rp 39,270,000, which covers the expense.\n"
 }
 
 test rounded {
