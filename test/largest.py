@@ -20,13 +20,14 @@ plot = {
     "thinning": {"max_percent": 99, "step_percent": 1, "max_count": 200},
 }
 pathlib.Path("plot.json").write_text(json.dumps(plot))
-options = ["--search-width", "10000", "--expense", str(2**63 - 1), "--at-age", "1"]
+options = ["--search-width", "10000", "--expense", str(2**63 - 1), "--at-age", "1", "--fewest-trees"]
 printed = subprocess.check_output([os.environ["PROGRAM"], "plot.json", *options], text=True)
 
 # Nothing crowds these trees and money is nearly free, so all of them should grow to the end.
 assert printed.startswith("Don't thin. Fell at age 200.\n"), printed
 assert "WARNING: This harvest age is limited by the growth data" in printed, printed
 assert "0 thinned + 0 lost + 1,000,000 felled = 1,000,000 planted" in printed, printed
+assert printed.endswith("No thinning at age 1 can cover the expense.\n"), printed
 
 # Each trunk is a cylinder that's 6 m thick and 60 m long.
 assert re.search(r"Sales from one planting +1,696,460,03", printed), printed
@@ -40,3 +41,10 @@ printed = subprocess.check_output([os.environ["PROGRAM"], "plot.json", *options]
 
 assert "So far: 0 thinned, 0 lost, 1,000,000 standing at age 1\n" in printed, printed
 assert re.search(r"Sales to come +6,785,840,13", printed), printed
+
+# A year before the harvest, each of those trunks is 11.97 m thick and 59.7 m long. That's 6,718.2 m3,
+# and one m3 pays for cutting it.
+options = ["--search-width", "100", "--expense", str(6 * 10**18), "--at-age", "199", "--fewest-trees"]
+printed = subprocess.check_output([os.environ["PROGRAM"], "plot.json", *options], text=True)
+
+assert "Thinning 893,231 of the 1,000,000 trees at age 199 raises Rp 6,000,00" in printed, printed

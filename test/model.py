@@ -8,13 +8,14 @@ import os
 import pathlib
 import random
 import re
+import statistics
 import subprocess
 
 EXAMPLE = pathlib.Path(__file__).parent.parent / "examples" / "plot.json"
 
 Cut = collections.namedtuple("Cut", "age lost standing trees sales costs net")
 Planting = collections.namedtuple("Planting", "cuts present_value land_value worth peak_basal_area thinnings")
-Felling = collections.namedtuple("Felling", "age cash cost")
+Felling = collections.namedtuple("Felling", "age cash cost cut")
 
 
 def nearest(x):
@@ -161,7 +162,8 @@ def advise(plot, printed_cuts, next_planting=None):
     for age in range(max(now, 1), best.cuts[-1].age + 1):
         short = follow(best.thinnings, age)
         value = short.present_value + best.land_value / interest ** (age - now)
-        fellings.append(Felling(age, short.cuts[-1].net, (best.worth - value) * interest ** (age - now)))
+        cost = (best.worth - value) * interest ** (age - now)
+        fellings.append(Felling(age, short.cuts[-1].net, cost, short.cuts[-1]))
     return best, unthinned, fellings
 
 
@@ -364,6 +366,42 @@ def telling_expenses(best, fellings):
     return sorted({(max(cash + extra, 1), age) for cash, age in edges for extra in [0, 1]})
 
 
+def cash_by_trees(plot, felling):
+    """Returns the net cash of each thinning that the allowed share leaves open at a felling's age."""
+    standing, costs = felling.cut.standing, plot["costs"]
+    return {
+        trees: felling.cut.sales // standing * trees - costs["per_cut"] - costs["per_tree_cut"] * trees
+        for trees in range(1, standing)
+        if trees * 100 <= standing * plot["thinning"]["max_percent"]
+    }
+
+
+def fewest_trees_line(plot, best, felling, rupiah):
+    age = felling.age
+    if age >= best.cuts[-1].age or any(cut.age == age and cut.net >= rupiah for cut in best.cuts):
+        return ""
+    for trees, cash in cash_by_trees(plot, felling).items():
+        if cash >= rupiah:
+            thinning = f"Thinning {trees:,} of the {felling.cut.standing:,} trees at age {age}"
+            return f"{thinning} raises Rp {cash:,}, which covers the expense.\n"
+    return f"No thinning at age {age} can cover the expense.\n"
+
+
+def check_fewest_trees(plot, best, fellings):
+    """Tries amounts on both sides of where the added line changes, and returns those lines."""
+    first_cut = best.cuts[0]
+    edges = [(fellings[first_cut.age - fellings[0].age], first_cut.net)]
+    for felling, pick in [(fellings[0], statistics.median_low), (fellings[len(fellings) // 2], max)]:
+        edges.append((felling, pick([0, *cash_by_trees(plot, felling).values()])))
+
+    lines = []
+    for felling, rupiah in sorted({(at, max(cash + extra, 1)) for at, cash in edges for extra in [0, 1]}):
+        options = ["--expense", str(rupiah), "--at-age", str(felling.age)]
+        lines.append(fewest_trees_line(plot, best, felling, rupiah))
+        assert run(*options, "--fewest-trees") == run(*options) + lines[-1], (options, lines[-1])
+    return lines
+
+
 def compare(plot, next_planting=None):
     """Returns the best planting, and the report with the answers to the expenses that were tried."""
     pathlib.Path("plot.json").write_text(json.dumps(plot))
@@ -378,6 +416,7 @@ def compare(plot, next_planting=None):
         check_income(printed, plot, best, unthinned)
         check_early_table(printed, plot, fellings)
         answers = [check_expense(best, fellings, *due) for due in telling_expenses(best, fellings)]
+        answers += check_fewest_trees(plot, best, fellings)
     except AssertionError:
         print(json.dumps(plot), printed, sep="\n")
         raise
@@ -511,6 +550,9 @@ for pattern in [
     r"\d\. If it can wait the planned thinning",
     r"\d\. If it can wait the planned harvest",
     r"\d\. No later planned",
+    r"Thinning \d+ of the \d,\d+ trees",
+    r"(?s)\AThin at ages? (\d+)\b.* trees at age \1 raises",
+    "No thinning at age",
 ]:
     assert any(re.search(pattern, report) for report in reports), pattern
 
@@ -532,5 +574,7 @@ for pattern in [
     "It costs Rp",
     "felling first raises enough",
     "If it can wait the planned thinning",
+    r"(?s)standing at age (\d+)\n.* trees at age \1 raises",
+    "No thinning at age",
 ]:
     assert any(re.search(pattern, report) for report in standing_reports), pattern
