@@ -182,9 +182,48 @@ pub type SmallestThinning =
   | enough(Cut)
   | none_enough
 
+// The net cash from cutting just this many of the trees that a felling would take.
+spec fn cash_from(plot: Plot, felling: Cut, trees: Int) -> Int {
+  trees * felling.timber.rupiah - plot.costs.per_cut - trees * plot.costs.per_tree_cut
+}
+
 // Of the thinning rules, only the allowed share applies, since an expense can't choose its year.
 pub fn smallest_thinning(plot: Plot, best: Schedule, expense: Expense) -> SmallestThinning {
   require expense.age >= plot.today()
+
+  claim (result is :not_needed)
+    == (best.harvest.age <= expense.age or thinning_would_do(best, expense.rupiah, expense.age))
+
+  // It's cut from the trees that stand in the expense's year, if the plan is followed until then.
+  claim if result is :enough(cut) {
+    whole = schedule.follow(plot, best.choices, expense.age).harvest
+    cut.age == expense.age
+      and cut.standing == whole.standing
+      and cut.net() == cash_from(plot, whole, cut.trees)
+  }
+
+  // It covers the expense, and no fewer trees would.
+  claim if result is :enough(cut) {
+    whole = schedule.follow(plot, best.choices, expense.age).harvest
+    cut.net() >= expense.rupiah
+      and every fewer in 0..cut.trees { cash_from(plot, whole, fewer) < expense.rupiah }
+  }
+
+  // However much a family needs, it's never told to thin past the allowed share, or to clear the
+  // plot.
+  claim if result is :enough(cut) {
+    cut.trees * 100 <= cut.standing * plot.thinning.max_percent and 0 < cut.trees < cut.standing
+  }
+
+  // A family is never told that no thinning will do when one within that share would.
+  claim if result is :none_enough {
+    whole = schedule.follow(plot, best.choices, expense.age).harvest
+    every count in 0..=whole.standing {
+      if count * 100 <= whole.standing * plot.thinning.max_percent {
+        cash_from(plot, whole, count) < expense.rupiah
+      }
+    }
+  }
 
   if expense.age >= best.harvest.age { return :not_needed }
   if best.thinnings.any(cut => cut.age == expense.age and cut.net() >= expense.rupiah) {
