@@ -7,12 +7,7 @@ import ./money
 import ./plot { Age, Plot, SoFar, Tenths }
 import ./schedule { Cut, Schedule }
 
-pub fn full(
-  plot: Plot,
-  advice: Advice,
-  family_expense: Expense?,
-  show_fewest_trees: Bool = false,
-) -> Text {
+pub fn full(plot: Plot, advice: Advice, family_expense: Expense?) -> Text {
   land_value = advice.next_planting.land_value(plot)
   var top = headline(advice.best)
   if plot.standing is not none { top += "Next planting: {headline(advice.next_planting)}" }
@@ -30,12 +25,7 @@ pub fn full(
     sections.push(expense_text(plot, advice.best, land_value, due))
   }
 
-  var text = sections.join("\n")
-  if show_fewest_trees and family_expense is some(due) {
-    text += fewest_trees_line(plot, advice.best, due)
-  }
-
-  text
+  sections.join("\n")
 }
 
 fn headline(best: Schedule) -> Text {
@@ -303,8 +293,9 @@ fn wait_text(best: Schedule, wait: Wait) -> Text {
   "If it can wait, the planned {work} at age {cut_age} raises Rp {rupiah.with_commas()}, with no early felling."
 }
 
-// It's empty if the plan leaves no need for such a thinning.
-fn fewest_trees_line(plot: Plot, best: Schedule, due: Expense) -> Text {
+// Follows the answer to the expense, which ends the report. It's empty if no such thinning is
+// needed.
+pub fn fewest_trees_line(plot: Plot, best: Schedule, due: Expense) -> Text {
   match expense.smallest_thinning(plot, best, due) {
     :not_needed => ""
     :enough(cut) => {
