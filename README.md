@@ -10,6 +10,7 @@ trees that are already standing.
     stet build
     tmp/main examples/plot.json
     tmp/main examples/plot.json --expense 50000000 --at-age 15
+    tmp/main examples/plot.json --expense 10000000 --at-age 15 --fewest-trees
 
 The report begins with the schedule:
 
@@ -30,7 +31,7 @@ The report begins with the schedule:
     After age 15, felling first raises enough at age 16, at a cost of Rp 48,985,041.
     If it can wait, the planned thinning at age 21 raises Rp 59,595,962, with no early felling.
 
-Whenever an early felling is offered, the last line names the first later planned cut that would cover
+Whenever an early felling is offered, a third line names the first later planned cut that would cover
 the expense by itself, or says that there's none. An expense at or after the planned harvest is compared
 with that harvest's cash. The family is told to keep to the schedule only if that's enough, and to save
 it if the expense comes in a later year.
@@ -46,6 +47,25 @@ data's harvest at 30 makes the land worth 5% more.
 
 The income is compared with the best harvest that has no thinnings. A note under it says if that one
 is limited by the growth data, or outgrows the crowding data.
+
+## Thinning to pay an expense
+With `--fewest-trees`, the answer to an expense gets one more line. For Rp 10 million at age 15, it's:
+
+    Thinning 41 of the 179 trees at age 15 raises Rp 10,135,705, which covers the expense.
+
+That's the fewest whole trees whose cash, after `per_cut` and `per_tree_cut`, pays the expense if the
+plan has been followed until then. This thinning may come at any age, however many others there are
+and however near, but it keeps to `max_percent`. If that share of the trees isn't enough, the line is:
+
+    No thinning at age 15 can cover the expense.
+
+If that year's planned thinning raises too little, this one takes its place, and the count includes its
+trees. No line is added if the planned one is enough, or if the expense comes at or after the planned
+harvest. The option is refused without `--expense`.
+
+**The report doesn't count this thinning's effect on later income.** Once it's made, `standing`
+([below](#a-plot-thats-already-standing)) gives a new plan. Enter the trees that are left, and list this
+thinning in `thinned`, in one row with any other of that year.
 
 ## The plot file
 Copy [examples/plot.json](examples/plot.json). **Its numbers are made up, so enter local ones.** Money
@@ -120,7 +140,7 @@ A standing plot takes two searches, one for its trees and one for the next plant
 - The trees thinned, lost and finally felled, past and future, add up exactly to the number planted.
 - No cut is advised for a past year.
 - No advised thinning removes more than the allowed share of the trees then standing, or clears the plot.
-- The advised thinnings come in order and before the harvest, and keep to `max_count`, `first_age`
+- The planned thinnings come in order and before the harvest, and keep to `max_count`, `first_age`
   and `min_years_apart`, counting those already made, however narrow the search.
 - The advised harvest is never past the end of the growth data, and is flagged as limited by that data
   exactly when it's at the end.
@@ -131,7 +151,7 @@ A standing plot takes two searches, one for its trees and one for the next plant
   end that its class accepts, and sells for its volume times that class's price, to the nearest rupiah.
   No wood is sold twice, and no other choice of such logs, cut at any 10 cm marks, sells for more.
   Working out the top, the diameters and the volumes from the taper curve is only tested.
-- An expense before the harvest is met by that same year's thinning if its cash is enough, and
+- An expense before the harvest is met by that same year's planned thinning if its cash is enough, and
   otherwise by felling in that year if that's enough. If neither is, the answer names the first later
   age, up to the planned harvest, at which one of them is enough, and again prefers the thinning. It
   names none only if there is none. Working out the cash is only tested.
@@ -141,6 +161,11 @@ A standing plot takes two searches, one for its trees and one for the next plant
 - A planned thinning or harvest is said to cover an expense only if its cash is enough. An expense at
   or after the harvest is called short exactly when the harvest's cash is too little. The wording,
   including "keep to the schedule" and the reminder to save, is only tested.
+- The thinning that `--fewest-trees` names covers the expense after the costs of cutting, and no fewer
+  trees would. It keeps to the allowed share, and the family is told that no thinning will do only if
+  none within that share would. The line is left out exactly when that year's planned thinning is
+  enough, or the planned harvest comes by then. Working out that year's trees and their size, and
+  printing the line, are only tested.
 - The cost of felling at any age before the advised harvest is never negative, since the harvest is
   brought forward wherever it would be. Working out that cost is only tested.
 
@@ -150,12 +175,13 @@ A standing plot takes two searches, one for its trees and one for the next plant
 - The never-thinned comparison, the notes under it, and those on the next planting.
 - Growth, losses, income, and the cash and the cost of felling early.
 - Reading the plot file, the values of fields that are left out, and refusing an expense before today.
+- That `--fewest-trees` changes nothing else in the report, and is refused without an expense.
 - That the report prints these numbers and flags faithfully.
 
 test/model.py is a separate model that tries every schedule. On three versions of the example and 200
 generated plots, it checks the printed schedule, warnings, income, early fellings and the answers to
-expenses. All but two of them are tried both bare and with standing trees. Its plots are too small to
-narrow the search.
+expenses, with and without `--fewest-trees`. All but two of the plots are tried both bare and with
+standing trees. They're too small to narrow the search.
 
 **Checked at run time:** the ranges and order of the numbers in the plot file, and that no sum
 overflows.
