@@ -136,47 +136,55 @@ of the usual width comes within 1% of the best land value, but that's no guarant
 A standing plot takes two searches, one for its trees and one for the next planting.
 
 ## How sure it is
-**Proved,** for every plot, in every run that finishes:
+**Proved,** for every plot, in every run that finishes. These rules are about what the program decides
+from the numbers that it has worked out. Most of those numbers, and all the printing, are only tested.
+
+The schedule:
 - The trees thinned, lost and finally felled, past and future, add up exactly to the number planted.
 - No cut is advised for a past year.
-- No advised thinning removes more than the allowed share of the trees then standing, or clears the plot.
+- No single advised thinning removes more than the allowed share of the trees standing just before it,
+  or clears the plot. **Two in one year can exceed that share:** if `standing` lists a thinning made
+  today, `--fewest-trees` may still take a full share of the trees that are left.
 - The planned thinnings come in order and before the harvest, and keep to `max_count`, `first_age`
   and `min_years_apart`, counting those already made, however narrow the search.
 - The advised harvest is never past the end of the growth data, and is flagged as limited by that data
   exactly when it's at the end.
-- The other warnings are raised exactly when the stand's peak basal area is past the crowding data,
-  the land value is 0 or less, or the search for this planting or the next says that it dropped
-  schedules. Working out those three, and the age in that last warning, is only tested.
-- Each log that's cut lies between the stump and the top of the taper curve, has a length and an upper
-  end that its class accepts, and sells for its volume times that class's price, to the nearest rupiah.
-  No wood is sold twice, and no other choice of such logs, cut at any 10 cm marks, sells for more.
-  Working out the top, the diameters and the volumes from the taper curve is only tested.
-- An expense before the harvest is met by that same year's planned thinning if its cash is enough, and
-  otherwise by felling in that year if that's enough. If neither is, the answer names the first later
-  age, up to the planned harvest, at which one of them is enough, and again prefers the thinning. It
-  names none only if there is none. Working out the cash is only tested.
-- Every early felling that's offered for an expense comes with the first planned cut after the
-  expense's age whose own cash is enough, or with the word that there's none, which is given only if
-  there is none. The planned harvest itself comes with neither. Printing that line is only tested.
-- A planned thinning or harvest is said to cover an expense only if its cash is enough. An expense at
-  or after the harvest is called short exactly when the harvest's cash is too little. The wording,
-  including "keep to the schedule" and the reminder to save, is only tested.
+- Each other warning is given exactly when it applies: the stand gets more crowded than the last row
+  of the crowding data, the land value is 0 or less, or a search says that it dropped schedules.
+- The cost of felling before the advised harvest is never negative, since the harvest is brought
+  forward wherever it would be.
+
+The logs:
+- Each log lies between the stump and the top of the taper curve, and has a length and a small end
+  that its class accepts. It sells for its volume times that class's price, to the nearest rupiah.
+- No wood is sold twice, and no other choice of such logs, cut at any 10 cm marks, sells for more.
+
+A family's expense:
+- A thinning or a felling is said to cover an expense only if its cash is enough.
+- An expense before the harvest is met by that year's planned thinning if that's enough, and otherwise
+  by felling in that year. If that's too little as well, the answer names the first later age, up to
+  the planned harvest, at which either is enough, and again prefers the thinning. It names no age only
+  if there is none.
+- Whenever an early felling is offered, the answer also names the first planned cut after the expense
+  that would cover it alone. It says that there's no such cut only if there is none.
+- An expense at or after the harvest is called short exactly when the harvest's cash is too little.
 - The thinning that `--fewest-trees` names covers the expense after the costs of cutting, and no fewer
-  trees would. It keeps to the allowed share, and the family is told that no thinning will do only if
-  none within that share would. The line is left out exactly when that year's planned thinning is
-  enough, or the planned harvest comes by then. Working out that year's trees and their size, and
-  printing the line, are only tested.
-- The cost of felling at any age before the advised harvest is never negative, since the harvest is
-  brought forward wherever it would be. Working out that cost is only tested.
+  trees would. The family is told that no thinning will do only if none within the allowed share would.
+  The line is left out exactly when that year's planned thinning is enough, or the planned harvest
+  comes by then.
 
 **Only tested:**
 - That the schedule is the best one, and that a standing plot's plan is worth most today. Each is
   compared with trying every schedule on small generated plots.
+- That a search says so when it has dropped schedules, and from which age.
+- Growth, crowding and losses, and so the number and size of the trees in any year.
+- Working out a trunk's top, diameters and volumes from the taper curve.
+- Each cut's cash, the income, the land value and the cost of felling early.
 - The never-thinned comparison, the notes under it, and those on the next planting.
-- Growth, losses, income, and the cash and the cost of felling early.
 - Reading the plot file, the values of fields that are left out, and refusing an expense before today.
 - That `--fewest-trees` changes nothing else in the report, and is refused without an expense.
-- That the report prints these numbers and flags faithfully.
+- That the report prints these numbers, warnings and answers faithfully. That includes when it says to
+  keep to the schedule, or to save the harvest's cash.
 
 test/model.py is a separate model that tries every schedule. On three versions of the example and 200
 generated plots, it checks the printed schedule, warnings, income, early fellings and the answers to
