@@ -48,3 +48,39 @@ from examples/plot.json.
 
 The owner has already settled that only a harvest at the very end of the growth data is flagged. Data
 that ends at any age from 22 to 26 gives a harvest at 21 with no flag, as README.md describes.
+
+## 2027-01-08, a second review, at 7b66753
+**No bug was found.** These were tried on the built program:
+- 29 full-size plots, both bare and standing, against a new model that tries every schedule (up to 1.7
+  million). The cuts and the values agreed to the rupiah.
+- On each of those bare plots, a search width that just fits, one less, and a random smaller one. The
+  warning came just when it should, and named the right age.
+- The example's plan, entered again as `standing` at each age from 1 to 30. No cut moved more than a year.
+- The example with its price rows repeated or reversed, a growth row for each year, or all money times
+  100. The schedule stayed the same. Also a plot where every schedule ties, and one where every tree dies.
+- Exponents, quoted numbers, `null`, numbers past 64 bits, a byte order mark, options before the file,
+  a file name that isn't UTF-8, and a full disk. Each was read rightly, refused or reported.
+- Over 80 years, 220 price classes took 14 seconds, and a `max_count` of 99 took 31. Looser rules at
+  the usual width never did worse than the tight ones that were searched in full.
+
+### More for the owner to decide
+These go on from the list above. Again the worst come first, and each starts from examples/plot.json.
+
+8. **Should a family that falls short be told that skipping a thinning would do?** On README.md's
+   standing plot, `--expense 120000000 --at-age 16` says "No later felling, up to the planned harvest,
+   raises enough." But skipping the thinning at 17 and felling at 21 raises Rp 133,174,048, as
+   `"max_count": 2` shows. Saving that thinning's cash would make Rp 151,323,914. NOTES.md says that the
+   plan is followed and its income spent, but the report doesn't, and rule 8 reads more widely.
+9. **Should an early felling leave enough to replant?** `--expense 46000000 --at-age 15` is "covered" by
+   felling, at a cost of Rp 44 million. That cost assumes replanting at once for Rp 6 million, but only
+   Rp 775,395 is left. The answer doesn't mention replanting.
+10. **Should likely slips of unit be questioned?** The right advice gives a land value of Rp 80 million.
+    None of these gets a warning:
+    - `"area_ha": 5000`, in m2, gives "Don't thin. Fell at age 30." and Rp 440 million. That plot has
+      one tree to 9 ha.
+    - A3's `"min_diameter_cm": 0.3`, in m, gives "Thin at age 9. Fell at age 11." and Rp 352 million.
+    - `"discount_percent": 0.06`, for 6%, gives a harvest at 35 and Rp 18 billion.
+11. **Should "raise --search-width" come with a caution about memory?** With `step_percent` and
+    `max_count` both 5, the warning offers that as a way to compare all, but there are up to 17 billion
+    schedules. A width of 10 million took 2.5 GB, and 30 million took 7.3 GB and 2 minutes. Both gave the
+    warning again, and the same advice that the usual width gives in 6 seconds.
