@@ -150,8 +150,8 @@ test "a search that had to drop schedules says so" with scenarios {
 }
 
 // Returns the lines below the expense's heading.
-fn expense_answer(rupiah: Int, age: Int) -> List<Text> {
-  printed = run_command("plot.json --expense {rupiah} --at-age {age}").stdout
+fn expense_answer(rupiah: Int, age: Int, options: Str = "") -> List<Text> {
+  printed = run_command("plot.json --expense {rupiah} --at-age {age} {options}").stdout
   (_, answer) = printed.cut_text("FAMILY EXPENSE of Rp {rupiah.with_commas()} at age {age}\n")
   (answer else "").lines().map(line => "{line}")
 }
@@ -539,5 +539,39 @@ test "--fewest-trees is refused without an expense" with scenarios {
     result = run_command("plot.json --fewest-trees{each("", " --at-age 5")}")
     expect result.exit_code == 2 and result.stdout == ""
     expect result.stderr.lines()[0].contains("--expense")
+  })
+}
+
+// The 120 trees that were thinned today are already 40% of the 301 that stood.
+test "--fewest-trees thins no more in a year whose share is used up" with scenarios {
+  set_time_limit(120s)
+  thinned = `[{"age": 10, "trees": 206}, {"age": 13, "trees": 120}]`
+  with_plot(example_with(13, 181, 20.0, thinned), () => {
+    expect expense_answer(11_800_000, 13, "--fewest-trees") == [
+      "Felling then raises Rp 30,818,029, which covers the expense.",
+      "It costs Rp 39,919,042, against keeping to the schedule.",
+      "If it can wait, the planned thinning at age 20 raises Rp 53,876,032, with no early felling.",
+      "No thinning at age 13 can cover the expense.",
+    ]
+  })
+}
+
+// Of the 330 trees that stood, 132 may go, and 60 already have.
+test "--fewest-trees may take what today's thinning left of the share" with scenarios {
+  set_time_limit(120s)
+  (rupiah, line) = each(
+    (
+      13_814_376,
+      "Thinning 72 of the 270 trees at age 15 raises Rp 13,814,376, which covers the expense.",
+    ),
+    (13_814_377, "No thinning at age 15 can cover the expense."),
+  )
+  with_plot(example_with(15, 270, 20.4, `[{"age": 15, "trees": 60}]`), () => {
+    expect expense_answer(rupiah, 15, "--fewest-trees") == [
+      "Felling then raises Rp 53,866,410, which covers the expense.",
+      "It costs Rp 28,031,268, against keeping to the schedule.",
+      "If it can wait, the planned thinning at age 20 raises Rp 50,207,025, with no early felling.",
+      line,
+    ]
   })
 }
