@@ -39,6 +39,11 @@ pub fn advise(plot: Plot, width: Width = search.default_width) -> Advice {
   claim result.best.keeps_to_rules(plot)
   claim result.unthinned.thinnings.is_empty()
 
+  // No year's thinning passes the allowed share, counting one that was made today.
+  claim every cut in result.best.thinnings {
+    schedule.keeps_to_yearly_share(plot, cut.age, cut.trees, cut.standing)
+  }
+
   // The harvest is never past the growth data, and it's flagged just when no later age has data.
   claim any row in plot.growth { result.best.harvest.age <= row.age }
   claim result.warnings.has(:limited_by_growth_data)

@@ -215,6 +215,11 @@ pub fn smallest_thinning(plot: Plot, best: Schedule, expense: Expense) -> Smalle
     cut.trees * 100 <= cut.standing * plot.thinning.max_percent and 0 < cut.trees < cut.standing
   }
 
+  // Nor does it take the year's thinning past that share, counting one that was made today.
+  claim if result is :enough(cut) {
+    schedule.keeps_to_yearly_share(plot, cut.age, cut.trees, cut.standing)
+  }
+
   // A family is never told that no thinning will do when one within that share would.
   claim if result is :none_enough {
     whole = schedule.follow(plot, best.choices, expense.age).harvest

@@ -17,6 +17,13 @@ pub spec fn are_allowed(choices: [Choice], plot: Plot) -> Bool {
   }
 }
 
+// Whether thinning `trees` of those `standing` at this age keeps that whole year's thinning within
+// the allowed share of the trees that stood before any of it.
+pub spec fn keeps_to_yearly_share(plot: Plot, age: Int, trees: Int, standing: Int) -> Bool {
+  made = plot.past_thinnings().sum(past => if past.age == age { past.trees } else { 0 })
+  (made + trees) * 100 <= (made + standing) * plot.thinning.max_percent
+}
+
 // A thinning or the harvest.
 pub data Cut {
   age: Age,
