@@ -6,7 +6,8 @@ None.
 ## Rules that must always hold
 1. The trees thinned, lost and finally felled, past and future, add up exactly to the number planted.
 2. No advised thinning removes more than the allowed share of the trees standing just before it. That
-   includes the one that `--fewest-trees` names.
+   includes the one that `--fewest-trees` names. With a thinning that was made today, the two together
+   keep to that share of the trees that stood before both.
 3. A best harvest age at the end of the growth data is flagged as limited by that data: in the
    advice, in the never-thinned comparison and in the next planting.
 4. No other way of cutting a trunk would sell for more, and no wood is sold twice.
@@ -72,7 +73,7 @@ None.
   of the trees. Its thinning needn't keep to `step_percent`, `max_count`, `first_age` or
   `min_years_apart`.
 - That thinning takes the place of the year's planned one, but not of one that `standing` says was made
-  today. It's then a cut of its own, with its own `per_cut` and its own share of the trees that are left.
+  today. It's then a cut of its own, with its own `per_cut`, and its line counts only the further trees.
 - `"standing": null` means bare land, as if it were left out.
 - A plot file with an unknown name is refused. So is one beyond 200 years, 300 cm, 60 m, a million
   trees, 10,000 ha, Rp 1 billion for a m3 or a tree, or Rp 1 trillion for any other cost. The discount

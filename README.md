@@ -63,6 +63,10 @@ If that year's planned thinning raises too little, this one takes its place, and
 trees. No line is added if the planned one is enough, or if the expense comes at or after the planned
 harvest. The option is refused without `--expense`.
 
+If `standing` lists a thinning made today, and the expense is today's too, both thinnings together keep
+to `max_percent` of the trees that stood before them. The line counts only the further trees, which pay
+their own `per_cut`.
+
 **The report doesn't count this thinning's effect on later income.** Once it's made, `standing`
 ([below](#a-plot-thats-already-standing)) gives a new plan. Enter the trees that are left, and list this
 thinning in `thinned`, in one row with any other of that year.
@@ -142,9 +146,8 @@ from the numbers that it has worked out. Most of those numbers, and all the prin
 The schedule:
 - The trees thinned, lost and finally felled, past and future, add up exactly to the number planted.
 - No cut is advised for a past year.
-- No single advised thinning removes more than the allowed share of the trees standing just before it,
-  or clears the plot. **Two in one year can exceed that share:** if `standing` lists a thinning made
-  today, `--fewest-trees` may still take a full share of the trees that are left.
+- No advised thinning clears the plot, or takes its year's thinning past the allowed share of the trees
+  that stood before it. That counts a thinning made today, and covers `--fewest-trees` too.
 - The planned thinnings come in order and before the harvest, and keep to `max_count`, `first_age`
   and `min_years_apart`, counting those already made, however narrow the search.
 - The advised harvest is never past the end of the growth data, and is flagged as limited by that data

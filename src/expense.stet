@@ -224,7 +224,7 @@ pub fn smallest_thinning(plot: Plot, best: Schedule, expense: Expense) -> Smalle
   claim if result is :none_enough {
     whole = schedule.follow(plot, best.choices, expense.age).harvest
     every count in 0..=whole.standing {
-      if count * 100 <= whole.standing * plot.thinning.max_percent {
+      if schedule.keeps_to_yearly_share(plot, expense.age, count, whole.standing) {
         cash_from(plot, whole, count) < expense.rupiah
       }
     }
@@ -237,12 +237,16 @@ pub fn smallest_thinning(plot: Plot, best: Schedule, expense: Expense) -> Smalle
 
   felling = best.felled_at(plot, expense.age).harvest
   net_per_tree = felling.timber.rupiah - plot.costs.per_tree_cut
-  most_trees = felling.standing * plot.thinning.max_percent / 100
+  already_thinned = plot.trees_thinned_at(expense.age)
+  allowed = (already_thinned + felling.standing) * plot.thinning.max_percent / 100
+  if already_thinned >= allowed { return :none_enough }
+  most_trees = allowed - already_thinned
 
   // This also rules out trees that don't pay for their own cutting, and an expense that's so large
   // that adding `per_cut` to it would overflow.
   if most_trees * net_per_tree - plot.costs.per_cut < expense.rupiah { return :none_enough }
 
   trees = (expense.rupiah + plot.costs.per_cut).ceil_div(net_per_tree)
+  prove trees <= most_trees
   :enough(Cut { ..felling, trees, costs: money.cost_of_cut(plot.costs, trees) })
 }

@@ -94,10 +94,28 @@ test "the smallest thinning keeps to none of the other thinning rules" {
   plot = Plot {
     ..plain(),
     thinning: ThinningRules { max_percent: 50, max_count: 0, first_age: 9, min_years_apart: 5 },
-    standing: standing(6, 60, 12.0, [(each(5, 6), 40)]),
+    standing: standing(6, 60, 12.0, [each((5, 40), (6, 2))]),
   }
 
   expect smallest(plot, 29 * tree_at_6, 6) is :enough(Cut { trees: 29, standing: 60, .. })
+}
+
+test "the trees thinned today use up today's share, and no other year's" {
+  plot = Plot { ..plain(), standing: standing(6, 60, 12.0, [(6, 40)]) }
+  expect smallest(plot, 10 * tree_at_6, 6) is :enough(Cut { trees: 10, standing: 60, .. })
+  expect smallest(plot, 10 * tree_at_6 + 1, 6) is :none_enough
+  expect smallest(plot, 30 * 7 * 15_394, 7) is :enough(Cut { trees: 30, standing: 60, .. })
+}
+
+test "no thinning is enough once today's has reached the share, whether a tree pays or loses" {
+  thinned = each(50, 51, 99)
+  plot = Plot {
+    ..plain(),
+    costs: Costs { per_tree_cut: each(0, 2 * tree_at_6) },
+    standing: standing(6, 100 - thinned, 12.0, [(6, thinned)]),
+  }
+
+  expect smallest(plot, 1, 6) is :none_enough
 }
 
 test "no thinning is enough if no tree pays for its cutting, may be cut, or is left" {

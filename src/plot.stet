@@ -169,6 +169,13 @@ pub fn Plot.past_thinnings(self) -> [PastThinning] {
   if @standing is some(trees) { trees.thinned } else { [] }
 }
 
+// The trees that a past thinning took at this age, or 0 if there was none.
+pub fn Plot.trees_thinned_at(self, age: Int) -> Int {
+  claim result >= 0
+
+  @past_thinnings().sum(past => if past.age == age { past.trees } else { 0 })
+}
+
 // Past thinnings may already be more than the rules allow.
 pub fn Plot.thinnings_left(self) -> Int { max(@thinning.max_count - @past_thinnings().size, 0) }
 

@@ -369,10 +369,11 @@ def telling_expenses(best, fellings):
 def cash_by_trees(plot, felling):
     """Returns the net cash of each thinning that the allowed share leaves open at a felling's age."""
     standing, costs = felling.cut.standing, plot["costs"]
+    made = sum(past["trees"] for past in today_of(plot)["thinned"] if past["age"] == felling.age)
     return {
         trees: felling.cut.sales // standing * trees - costs["per_cut"] - costs["per_tree_cut"] * trees
         for trees in range(1, standing)
-        if trees * 100 <= standing * plot["thinning"]["max_percent"]
+        if (made + trees) * 100 <= (made + standing) * plot["thinning"]["max_percent"]
     }
 
 
