@@ -575,3 +575,21 @@ test "--fewest-trees may take what today's thinning left of the share" with scen
     ]
   })
 }
+
+// These trees are 20.4 cm thick.
+test "a girth that's entered as the diameter is warned of, and changes no advice" with scenarios {
+  set_time_limit(120s)
+  thinned = `[{"age": 8, "trees": 100}, {"age": 14, "trees": 90}]`
+  with_plot(example_with(15, 330, 64.1, thinned), () => {
+    result = run_command("plot.json")
+    expect result.exit_code == 0 and result.stdout.starts_with("""
+      Don't thin. Fell at age 15.
+      Next planting: Thin at ages 10, 13 and 21. Fell at age 30.
+
+      WARNING: The trees measure 64.1 cm, but an uncrowded tree has 25.5 cm at age 15.
+      Check that this is the diameter, not the girth.
+
+      SCHEDULE
+      """)
+  })
+}
