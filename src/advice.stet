@@ -3,12 +3,14 @@ import ./early
 import ./plot { Age, Plot }
 import ./schedule { Choice, Schedule }
 import ./search { Proposal, Width }
+import ./stand
 
 pub type Warning =
   | limited_by_growth_data
   | beyond_crowding_data
   | does_not_pay
   | search_narrowed(exact_through: Age)
+  | diameter_too_large
 
 pub data Advice {
   best: Schedule,
@@ -57,6 +59,9 @@ pub fn advise(plot: Plot, width: Width = search.default_width) -> Advice {
     == ((any proposal in search.propose(plot, width) { not proposal.is_exact })
       or (plot.standing is not none
         and any proposal in search.propose(plot.cleared(), width) { not proposal.is_exact }))
+  claim result.warnings.has(:diameter_too_large)
+    == (plot.standing is some(today)
+      and today.diameter_cm > 1.5 * stand.uncrowded_diameter_cm(plot, today.age) + 1e-9)
 
   // A family never does better by felling ahead of a harvest that's called the best.
   claim has_no_early_gain(plot, result.best, result.next_planting)

@@ -168,3 +168,29 @@ test "standing trees get the best plan, and then the advice for bare land" (
   expect worths.all(each_plan => each_plan <= most + 0.01)
   expect worths.any(each_plan => each_plan >= most - 0.01)
 }
+
+type Millimeters = Int where 1 <= it <= 900
+type CurveAge = Int where 1 <= it <= 10
+
+// The curve has rows at ages 5 and 10. The limit is worked out in whole hundredths of a cm, so it's
+// just what an adviser would get on paper.
+test "a diameter is warned of as soon as it's past 1.5 times the growth curve's" (
+  first_mm: Millimeters,
+  gain_mm: Millimeters,
+  age: CurveAge,
+) {
+  growth: List<GrowthRow> = [
+    GrowthRow { age: 5, diameter_cm: F64(first_mm) / 10.0, height_m: 1.0 },
+    GrowthRow { age: 10, diameter_cm: F64(first_mm + gain_mm) / 10.0, height_m: 2.0 },
+  ]
+  limit = 3 * (first_mm * min(age, 5) + gain_mm * max(age - 5, 0))
+  excess = each(-1, 0, 1)
+  plot = Plot {
+    ..roomy(25.0),
+    growth,
+    thinning: ThinningRules { max_percent: 0 },
+    standing: standing(age, 100, F64(limit + excess) / 100.0),
+  }
+
+  expect advise(plot).warnings.has(:diameter_too_large) == (excess > 0)
+}

@@ -6,6 +6,7 @@ import ./expense { Expense, Wait }
 import ./money
 import ./plot { Age, Plot, SoFar, Tenths }
 import ./schedule { Cut, Schedule }
+import ./stand { Stand }
 
 pub fn full(plot: Plot, advice: Advice, family_expense: Expense?) -> Text {
   land_value = advice.next_planting.land_value(plot)
@@ -61,6 +62,15 @@ fn warning_text(plot: Plot, best: Schedule, warning: Warning) -> Text {
       A better one may exist. To compare all, tighten the thinning rules or raise --search-width.
 
       """
+    :diameter_too_large => {
+      measured = Stand.today(plot).diameter_cm.to_fixed(1)
+      uncrowded = stand.uncrowded_diameter_cm(plot, plot.today()).to_fixed(1)
+      """
+        WARNING: The trees measure {measured} cm, but an uncrowded tree has {uncrowded} cm at age {plot.today()}.
+        Check that this is the diameter, not the girth.
+
+        """
+    }
   }
 }
 

@@ -26,7 +26,7 @@ pub fn Stand.today(plot: Plot) -> Stand {
   Stand {
     age: plot.today(),
     standing: plot.so_far().standing,
-    diameter_cm: plot.standing?.diameter_cm else uncrowded(plot, 0, row => row.diameter_cm),
+    diameter_cm: plot.standing?.diameter_cm else uncrowded_diameter_cm(plot, 0),
     loss_carry: million / 2,  // This rounds the total loss to the nearest tree.
   }
 }
@@ -42,8 +42,7 @@ pub fn Stand.grow(edit self, plot: Plot) -> Trees {
   loss_percent =
     curve.value_at(plot.crowding, basal_area, row => (row.basal_area_m2_per_ha, row.loss_percent))
 
-  full_growth_cm = uncrowded(plot, @age + 1, row => row.diameter_cm)
-    - uncrowded(plot, @age, row => row.diameter_cm)
+  full_growth_cm = uncrowded_diameter_cm(plot, @age + 1) - uncrowded_diameter_cm(plot, @age)
   @diameter_cm += full_growth_cm * growth_percent / 100.0
   @age += 1
 
@@ -80,6 +79,10 @@ pub fn Stand.basal_area_m2_per_ha(self, plot: Plot) -> F64 {
 // Crowding slows a tree's diameter, but not its height.
 pub fn Stand.trunk(self, plot: Plot) -> Trunk {
   Trunk.measure(@diameter_cm, uncrowded(plot, @age, row => row.height_m))
+}
+
+pub fn uncrowded_diameter_cm(plot: Plot, age: Int) -> F64 {
+  uncrowded(plot, age, row => row.diameter_cm)
 }
 
 // Before the first row of the growth curve, a tree grows evenly from nothing.
