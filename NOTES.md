@@ -25,6 +25,7 @@ None.
 11. No cut is advised for a past year.
 12. The thinning that `--fewest-trees` names covers the expense, and one tree fewer wouldn't.
 13. `--fewest-trees` adds at most one line, at the end, and changes nothing else in the report.
+14. Each warning appears exactly when it applies, and changes no advice and no exit code.
 
 ## Other rules that a user would notice
 - Ages are whole years. A year's growth and losses follow from the basal area that it starts with,
@@ -49,6 +50,8 @@ None.
 - The land is replanted at once and forever, even where that loses money. The report then warns.
 - Standing trees grow on from their measured diameter, even if it's above the growth curve's, and have
   the curve's height. Their carried fraction of a lost tree starts afresh, as at planting.
+- A diameter of exactly 1.5 times the growth curve's gets no warning. The two are compared to a
+  billionth of a cm, and are only rounded to be printed.
 - Past thinnings don't lift `first_age`, and one that was made today rules out another today.
 - A standing plot's warning and never-thinned note on crowding go by the years still to be grown. So
   trees that are cut today don't count, however crowded they are.

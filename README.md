@@ -36,9 +36,16 @@ the expense by itself, or says that there's none. An expense at or after the pla
 with that harvest's cash. The family is told to keep to the schedule only if that's enough, and to save
 it if the expense comes in a later year.
 
-A warning comes under the first line if the harvest age is limited by the growth data, if the stand
-outgrows the crowding data, if teak doesn't pay, or if not every schedule was compared. The exit code
-is 0 even then. It's 2 for a wrong option or plot file, and 3 if the output couldn't be written.
+Warnings come under the first line, in this order, if:
+- the harvest age is limited by the growth data
+- the stand outgrows the crowding data
+- teak doesn't pay
+- not every schedule was compared
+- the standing trees' diameter is more than 1.5 times the growth curve's at today's age, as a girth
+  would be. **A smaller slip isn't caught.**
+
+They change no advice, and the exit code is 0 even then. It's 2 for a wrong option or plot file, and 3
+if the output couldn't be written.
 
 Only a harvest at the very end of the growth data is flagged, and the data can't tell what lies beyond
 it. **With no flag, an age past the data may still be better,** once trunks reach a dearer price class.
@@ -153,7 +160,8 @@ The schedule:
 - The advised harvest is never past the end of the growth data, and is flagged as limited by that data
   exactly when it's at the end.
 - Each other warning is given exactly when it applies: the stand gets more crowded than the last row
-  of the crowding data, the land value is 0 or less, or a search says that it dropped schedules.
+  of the crowding data, the land value is 0 or less, a search says that it dropped schedules, or the
+  standing diameter is more than 1.5 times the one that was read from the growth curve.
 - The cost of felling before the advised harvest is never negative, since the harvest is brought
   forward wherever it would be.
 
@@ -180,7 +188,8 @@ A family's expense:
 - That the schedule is the best one, and that a standing plot's plan is worth most today. Each is
   compared with trying every schedule on small generated plots.
 - That a search says so when it has dropped schedules, and from which age.
-- Growth, crowding and losses, and so the number and size of the trees in any year.
+- Reading the growth curve. Growth, crowding and losses, and so the number and size of the trees in
+  any year.
 - Working out a trunk's top, diameters and volumes from the taper curve.
 - Each cut's cash, the income, the land value and the cost of felling early.
 - The never-thinned comparison, the notes under it, and those on the next planting.

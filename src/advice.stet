@@ -189,11 +189,13 @@ fn warnings_for(
   claim result.has(:beyond_crowding_data) == best.outgrows_crowding_data(plot)
   claim result.has(:does_not_pay) == (land_value <= 0.0)
   claim (any warning in result { warning is :search_narrowed(_) }) == (narrowed_after is not none)
+  claim result.has(:diameter_too_large) == stand.is_measured_too_large(plot)
 
   var warnings = List<Warning>()
   if best.is_limited_by_growth_data(plot) { warnings.push(:limited_by_growth_data) }
   if best.outgrows_crowding_data(plot) { warnings.push(:beyond_crowding_data) }
   if land_value <= 0.0 { warnings.push(:does_not_pay) }
   if narrowed_after is some(age) { warnings.push(:search_narrowed(age)) }
+  if stand.is_measured_too_large(plot) { warnings.push(:diameter_too_large) }
   warnings
 }

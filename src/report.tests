@@ -17,16 +17,17 @@ test "logs are listed from the stump up, each under its own class" {
   expect listed([]) == "none that sell"
 }
 
-test "all four warnings can be printed at once, above the schedule" {
+test "all the warnings can be printed at once, above the schedule" {
   best = schedule.follow(plain(), [], 20)
   warnings: List<Warning> = [
     :limited_by_growth_data,
     :beyond_crowding_data,
     :does_not_pay,
     :search_narrowed(4),
+    :diameter_too_large,
   ]
   printed = full(plain(), Advice { best, next_planting: best, unthinned: best, warnings }, none)
-  expect printed.cut_text("SCHEDULE").0.count("WARNING: ") == 4
+  expect printed.cut_text("SCHEDULE").0.count("WARNING: ") == 5
 }
 
 // Returns the lines below the expense's heading.

@@ -36,6 +36,13 @@ def read_curve(rows, x_name, y_name, x):
     return rows[-1][y_name]
 
 
+def read_growth(plot, name, age):
+    growth = plot["growth"]
+    if growth[0]["age"] > 0:
+        growth = [{"age": 0, "diameter_cm": 0, "height_m": 0}] + growth
+    return read_curve(growth, "age", name, age)
+
+
 def trunk_value(plot, diameter_mm, height_cm):
     def thickness_mm(cm):
         percent = read_curve(plot["taper"], "height_percent", "diameter_percent", 100 * cm / height_cm)
@@ -105,11 +112,8 @@ def advise(plot, printed_cuts, next_planting=None):
     """
     today = today_of(plot)
     now = today["age"]
-    growth = plot["growth"]
-    if growth[0]["age"] > 0:
-        growth = [{"age": 0, "diameter_cm": 0, "height_m": 0}] + growth
     costs, rules, interest = plot["costs"], plot["thinning"], 1 + plot["discount_percent"] / 100
-    uncrowded = functools.cache(lambda name, age: read_curve(growth, "age", name, age))
+    uncrowded = functools.cache(lambda name, age: read_growth(plot, name, age))
     tree_value = functools.cache(lambda mm, cm: trunk_value(plot, mm, cm))
 
     def follow(thinnings, harvest_age):
@@ -150,7 +154,7 @@ def advise(plot, printed_cuts, next_planting=None):
 
     plantings = [
         follow(thinnings, harvest_age)
-        for harvest_age in range(max(now, 1), growth[-1]["age"] + 1)
+        for harvest_age in range(max(now, 1), plot["growth"][-1]["age"] + 1)
         for thinnings in schedules(rules, rules["first_age"], harvest_age, rules["max_count"])
         if keeps_to_rules(plot, list(thinnings))
     ]
@@ -212,9 +216,15 @@ def check_warnings(printed, plot, best):
         expected.append(f"The stand reaches {best.peak_basal_area:.1f} m2/ha")
     if best.land_value <= 0:
         expected.append("This plan still assumes" if "standing" in plot else "only loses the least")
+    if today := plot.get("standing"):
+        measured, uncrowded = today["diameter_cm"], read_growth(plot, "diameter_cm", today["age"])
+        if measured > 1.5 * uncrowded:
+            curve = f"an uncrowded tree has {uncrowded:.1f} cm at age {today['age']}"
+            expected.append(f"The trees measure {measured:.1f} cm, but {curve}.")
     assert ("Teak doesn't pay" in printed) == (best.land_value <= 0)
     assert printed.count("WARNING") == len(expected), expected
-    assert all(words in printed for words in expected), expected
+    warnings = [part for part in printed.split("\n\n") if part.startswith("WARNING")]
+    assert all(words in warning for words, warning in zip(expected, warnings, strict=True)), expected
 
 
 def check_data_limits(printed, plot, best, unthinned, next_planting):
@@ -565,6 +575,7 @@ for pattern in [
     "This harvest age is limited by the growth data",
     "the crowding data ends",
     "still assumes replanting",
+    "not the girth",
     "never-thinned harvest age is limited",
     "never-thinned stand outgrows",
     "next planting's harvest age is limited",
