@@ -593,3 +593,35 @@ test "a girth that's entered as the diameter is warned of, and changes no advice
       """)
   })
 }
+
+test "crowding data that starts where growth is already slowed is warned of" with scenarios {
+  set_time_limit(120s)
+  example = samples.example()
+  with_plot(json.encode(plot.Plot { ..example, crowding: example.crowding[2..] }), () => {
+    result = run_command("plot.json")
+    expect result.exit_code == 0 and result.stdout.starts_with("""
+      Thin at age 29. Fell at age 37.
+
+      WARNING: The crowding data starts at 22 m2/ha, where growth is already slowed.
+      Its first row was used below that, which may understate growth.
+
+      SCHEDULE
+      """)
+  })
+}
+
+test "growth data that starts after a planned cut is warned of" with scenarios {
+  set_time_limit(120s)
+  example = samples.example()
+  with_plot(json.encode(plot.Plot { ..example, growth: example.growth[5..] }), () => {
+    result = run_command("plot.json")
+    expect result.exit_code == 0 and result.stdout.starts_with("""
+      Thin at ages 10, 16 and 22. Fell at age 30.
+
+      WARNING: The growth data starts at age 30, after the cut at age 10.
+      Add younger ages to the growth curve.
+
+      SCHEDULE
+      """)
+  })
+}
