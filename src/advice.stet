@@ -11,12 +11,20 @@ pub type Warning =
   | does_not_pay
   | search_narrowed(exact_through: Age)
   | diameter_too_large
+  | crowding_data_starts_late
+  | growth_data_starts_late(youngest_cut: Age)
 
 pub data Advice {
   best: Schedule,
   next_planting: Schedule,  // the best from bare land, which gives the land value
   unthinned: Schedule,      // the best that has no more thinnings, to compare with
   warnings: List<Warning>,
+}
+
+// Whether a cut is planned at this age and none before it, counting the next planting's.
+spec fn Advice.is_youngest_cut(self, age: Age) -> Bool {
+  cuts = @best.cuts() + @next_planting.cuts()
+  (any cut in cuts { cut.age == age }) and every cut in cuts { age <= cut.age }
 }
 
 spec fn has_no_early_gain(plot: Plot, planned: Schedule, next: Schedule) -> Bool {
@@ -62,6 +70,15 @@ pub fn advise(plot: Plot, width: Width = search.default_width) -> Advice {
   claim result.warnings.has(:diameter_too_large)
     == (plot.standing is some(today)
       and today.diameter_cm > 1.5 * stand.uncrowded_diameter_cm(plot, today.age) + 1e-9)
+  claim result.warnings.has(:crowding_data_starts_late)
+    == (plot.crowding[0].basal_area_m2_per_ha > 0.0 and plot.crowding[0].growth_percent < 100.0)
+
+  // No planned cut is priced from before the growth data without a warning, which names the
+  // youngest.
+  claim every age: Age {
+    result.warnings.has(:growth_data_starts_late(age))
+      == (result.is_youngest_cut(age) and every row in plot.growth { age < row.age })
+  }
 
   // A family never does better by felling ahead of a harvest that's called the best.
   claim has_no_early_gain(plot, result.best, result.next_planting)

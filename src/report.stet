@@ -71,6 +71,16 @@ fn warning_text(plot: Plot, best: Schedule, warning: Warning) -> Text {
 
         """
     }
+    :crowding_data_starts_late => """
+      WARNING: The crowding data starts at {plot.crowding[0].basal_area_m2_per_ha} m2/ha, where growth is already slowed.
+      Its first row was used below that, which may understate growth.
+
+      """
+    :growth_data_starts_late(youngest_cut) => """
+      WARNING: The growth data starts at age {plot.growth[0].age}, after the cut at age {youngest_cut}.
+      Add younger ages to the growth curve.
+
+      """
   }
 }
 
