@@ -35,6 +35,8 @@ None.
 - Crowding slows diameter but not height, and growth that's lost is never made up.
 - Before the growth curve's first row, a tree grows evenly from nothing. Beyond either end of the
   crowding curve, the nearest row holds.
+- Only planned cuts bring the warning that the growth data starts late. Past thinnings, early fellings,
+  the never-thinned harvest and a thinning for an expense don't.
 - Only whole trees are lost. The fraction carries over, so the total is rounded to the nearest tree.
 - A thinning is rounded down to whole trees, and one of no trees isn't made. The allowed share itself
   is always tried, even if it isn't a whole number of steps.

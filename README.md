@@ -43,6 +43,10 @@ Warnings come under the first line, in this order, if:
 - not every schedule was compared
 - the standing trees' diameter is more than 1.5 times the growth curve's at today's age, as a girth
   would be. **A smaller slip isn't caught.**
+- the crowding data starts late: its first row's basal area is above 0, and its `growth_percent` is
+  below 100
+- a planned cut, counting the next planting's, comes before the growth data's first age. The youngest
+  is named.
 
 They change no advice, and the exit code is 0 even then. It's 2 for a wrong option or plot file, and 3
 if the output couldn't be written.
@@ -160,8 +164,10 @@ The schedule:
 - The advised harvest is never past the end of the growth data, and is flagged as limited by that data
   exactly when it's at the end.
 - Each other warning is given exactly when it applies: the stand gets more crowded than the last row
-  of the crowding data, the land value is 0 or less, a search says that it dropped schedules, or the
-  standing diameter is more than 1.5 times the one that was read from the growth curve.
+  of the crowding data, the land value is 0 or less, a search says that it dropped schedules, the
+  standing diameter is more than 1.5 times the one that was read from the growth curve, the crowding
+  data starts where growth is already slowed, or a planned cut comes before the growth data. That last
+  warning names the youngest cut, counting the next planting's.
 - The cost of felling before the advised harvest is never negative, since the harvest is brought
   forward wherever it would be.
 
@@ -195,8 +201,8 @@ A family's expense:
 - The never-thinned comparison, the notes under it, and those on the next planting.
 - Reading the plot file, the values of fields that are left out, and refusing an expense before today.
 - That `--fewest-trees` changes nothing else in the report, and is refused without an expense.
-- That the report prints these numbers, warnings and answers faithfully. That includes when it says to
-  keep to the schedule, or to save the harvest's cash.
+- That the report prints these numbers, warnings and answers faithfully. That includes the order of
+  the warnings, and when it says to keep to the schedule, or to save the harvest's cash.
 
 test/model.py is a separate model that tries every schedule. On three versions of the example and 200
 generated plots, it checks the printed schedule, warnings, income, early fellings and the answers to

@@ -110,7 +110,7 @@ pub fn advise(plot: Plot, width: Width = search.default_width) -> Advice {
   narrowed_after = lower_of(exact_through(proposals), next_exact_through)
   Advice {
     unthinned: best_unthinned(plot, next),
-    warnings: warnings_for(plot, best, next_planting.land_value(plot), narrowed_after),
+    warnings: warnings_for(plot, best, next_planting, narrowed_after),
     best,
     next_planting,
   }
@@ -199,20 +199,30 @@ fn lower_of(age: Age?, other: Age?) -> Age? {
 fn warnings_for(
   plot: Plot,
   best: Schedule,
-  land_value: F64,
+  next_planting: Schedule,
   narrowed_after: Age?,
 ) -> List<Warning> {
   claim result.has(:limited_by_growth_data) == best.is_limited_by_growth_data(plot)
   claim result.has(:beyond_crowding_data) == best.outgrows_crowding_data(plot)
-  claim result.has(:does_not_pay) == (land_value <= 0.0)
+  claim result.has(:does_not_pay) == (next_planting.land_value(plot) <= 0.0)
   claim (any warning in result { warning is :search_narrowed(_) }) == (narrowed_after is not none)
   claim result.has(:diameter_too_large) == stand.is_measured_too_large(plot)
+  claim result.has(:crowding_data_starts_late) == plot.crowding_starts_slowed()
+  claim every age: Age {
+    result.has(:growth_data_starts_late(age))
+      == (age == min(best.first_cut_age(), next_planting.first_cut_age())
+        and age < plot.growth[0].age)
+  }
 
   var warnings = List<Warning>()
   if best.is_limited_by_growth_data(plot) { warnings.push(:limited_by_growth_data) }
   if best.outgrows_crowding_data(plot) { warnings.push(:beyond_crowding_data) }
-  if land_value <= 0.0 { warnings.push(:does_not_pay) }
+  if next_planting.land_value(plot) <= 0.0 { warnings.push(:does_not_pay) }
   if narrowed_after is some(age) { warnings.push(:search_narrowed(age)) }
   if stand.is_measured_too_large(plot) { warnings.push(:diameter_too_large) }
+  if plot.crowding_starts_slowed() { warnings.push(:crowding_data_starts_late) }
+
+  youngest_cut = min(best.first_cut_age(), next_planting.first_cut_age())
+  if youngest_cut < plot.growth[0].age { warnings.push(:growth_data_starts_late(youngest_cut)) }
   warnings
 }

@@ -1,9 +1,10 @@
 import ./plot { Costs, GrowthRow, ThinningRules }
 import ./samples { SmallPlot, SmallStanding, crowding, plain, price, standing }
 
-// The plain plot, with crowding data that covers it.
+// The plain plot, with growth and crowding data that covers it.
 fn roomy(discount_percent: F64) -> Plot {
-  Plot { ..plain(), discount_percent, crowding: [crowding(100.0, 100.0, 0.0)] }
+  growth = [GrowthRow { age: 0, diameter_cm: 0.0, height_m: 0.0 }] + plain().growth
+  Plot { ..plain(), discount_percent, growth, crowding: [crowding(100.0, 100.0, 0.0)] }
 }
 
 // A plain tree's value is in proportion to its age cubed, so the land's is to age^3 / (1.25^age -
@@ -193,4 +194,54 @@ test "a diameter is warned of as soon as it's past 1.5 times the growth curve's"
   }
 
   expect advise(plot).warnings.has(:diameter_too_large) == (excess > 0)
+}
+
+test "crowding data starts late only if its first row is above 0 and already slows growth" {
+  (basal_area, growth_percent) = (each(0.0, 0.1), each(99.9, 100.0))
+  rows = [crowding(basal_area, growth_percent, 0.0), crowding(100.0, 90.0, 0.0)]
+  plot = Plot { ..roomy(25.0), crowding: rows, thinning: ThinningRules { max_percent: 0 } }
+  expect advise(plot).warnings.has(:crowding_data_starts_late)
+    == ((basal_area, growth_percent) == (0.1, 99.9))
+}
+
+// The same trees as the plain plot's, which are best felled at 13, with no data before this age.
+fn with_data_from(age: Int) -> Plot {
+  first = GrowthRow { age, diameter_cm: 2.0 * F64(age), height_m: F64(age) }
+  Plot {
+    ..roomy(25.0),
+    growth: [first] + plain().growth,
+    thinning: ThinningRules { max_percent: 0 },
+  }
+}
+
+test "growth data starts late only if a cut comes before its first row" {
+  expect advise(with_data_from(each(12, 13))).warnings == []
+  expect advise(with_data_from(14)).warnings == [:growth_data_starts_late(13)]
+}
+
+// Three trees of age 5 are cleared today, and trees of age 15 are felled today.
+test "the youngest cut is named, whether it's the standing trees' or the next planting's" {
+  (today, youngest) = each((standing(5, 3, 10.0), 5), (standing(15, 100, 30.0), 13))
+  plot = Plot { ..with_data_from(each(14, 16)), standing: today }
+  expect advise(plot).warnings == [:growth_data_starts_late(youngest)]
+}
+
+test "a plot can get every warning, and they come in order" {
+  plot = Plot {
+    ..plain(),
+    discount_percent: 50.0,
+    crowding: [crowding(1.0, 90.0, 0.0)],
+    costs: Costs { planting: 1_000_000_000_000 },
+    standing: standing(1, 100, 4.0),
+  }
+
+  expect advise(plot, 5).warnings is [
+    :limited_by_growth_data,
+    :beyond_crowding_data,
+    :does_not_pay,
+    :search_narrowed(_),
+    :diameter_too_large,
+    :crowding_data_starts_late,
+    :growth_data_starts_late(_),
+  ]
 }

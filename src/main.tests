@@ -9,7 +9,10 @@ const small_plot = """
     "area_ha": 0.1,
     "trees_planted": 100,
     "discount_percent": 25,
-    "growth": [\{ "age": 20, "diameter_cm": 40, "height_m": 20 }],
+    "growth": [
+      \{ "age": 0, "diameter_cm": 0, "height_m": 0 },
+      \{ "age": 20, "diameter_cm": 40, "height_m": 20 }
+    ],
     "crowding": [
       \{ "basal_area_m2_per_ha": 20, "growth_percent": 100, "loss_percent": 1 },
       \{ "basal_area_m2_per_ha": 40, "growth_percent": 0, "loss_percent": 1 }

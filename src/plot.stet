@@ -143,6 +143,12 @@ pub fn Plot.last_age(self) -> Age { @growth[@growth.size - 1].age }
 // The basal area at which the crowding data ends.
 pub fn Plot.last_basal_area(self) -> F64 { @crowding[@crowding.size - 1].basal_area_m2_per_ha }
 
+// Whether the crowding data leaves out the basal areas at which growth begins to slow.
+pub fn Plot.crowding_starts_slowed(self) -> Bool {
+  first = @crowding[0]
+  first.basal_area_m2_per_ha > 0.0 and first.growth_percent < 100.0
+}
+
 // The same land after its harvest.
 pub fn Plot.cleared(self) -> Plot { Plot { ..self, standing: none } }
 

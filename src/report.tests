@@ -25,9 +25,11 @@ test "all the warnings can be printed at once, above the schedule" {
     :does_not_pay,
     :search_narrowed(4),
     :diameter_too_large,
+    :crowding_data_starts_late,
+    :growth_data_starts_late(4),
   ]
   printed = full(plain(), Advice { best, next_planting: best, unthinned: best, warnings }, none)
-  expect printed.cut_text("SCHEDULE").0.count("WARNING: ") == 5
+  expect printed.cut_text("SCHEDULE").0.count("WARNING: ") == 7
 }
 
 // Returns the lines below the expense's heading.

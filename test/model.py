@@ -208,7 +208,7 @@ def check_next_planting(printed, next_planting):
     assert re.findall(r"\d+", line) == [str(cut.age) for cut in next_planting.cuts], next_planting
 
 
-def check_warnings(printed, plot, best):
+def check_warnings(printed, plot, best, next_planting):
     expected = []
     if best.cuts[-1].age == plot["growth"][-1]["age"]:
         expected.append(f"limited by the growth data, which ends at age {best.cuts[-1].age}.")
@@ -221,6 +221,12 @@ def check_warnings(printed, plot, best):
         if measured > 1.5 * uncrowded:
             curve = f"an uncrowded tree has {uncrowded:.1f} cm at age {today['age']}"
             expected.append(f"The trees measure {measured:.1f} cm, but {curve}.")
+    first_row = plot["crowding"][0]
+    if first_row["basal_area_m2_per_ha"] > 0 and first_row["growth_percent"] < 100:
+        expected.append(f"The crowding data starts at {first_row['basal_area_m2_per_ha']} m2/ha")
+    start, planned = plot["growth"][0]["age"], best.cuts + (next_planting.cuts if next_planting else [])
+    if guessed := [cut.age for cut in planned if cut.age < start]:
+        expected.append(f"The growth data starts at age {start}, after the cut at age {min(guessed)}.")
     assert ("Teak doesn't pay" in printed) == (best.land_value <= 0)
     assert printed.count("WARNING") == len(expected), expected
     warnings = [part for part in printed.split("\n\n") if part.startswith("WARNING")]
@@ -241,7 +247,7 @@ def check_data_limits(printed, plot, best, unthinned, next_planting):
         is_limited = planting.cuts[-1].age == plot["growth"][-1]["age"]
         is_beyond = planting.peak_basal_area > plot["crowding"][-1]["basal_area_m2_per_ha"]
         assert ("limited by the growth data" in words) == is_limited, words
-        assert ("crowding data" in words) == is_beyond, words
+        assert bool(re.search("crowding data(?! starts)", words)) == is_beyond, words
 
 
 def check_income(printed, plot, best, unthinned):
@@ -422,7 +428,7 @@ def compare(plot, next_planting=None):
         check_schedule(printed, plot, best)
         if next_planting:
             check_next_planting(printed, next_planting)
-        check_warnings(printed, plot, best)
+        check_warnings(printed, plot, best, next_planting)
         check_data_limits(printed, plot, best, unthinned, next_planting)
         check_income(printed, plot, best, unthinned)
         check_early_table(printed, plot, fellings)
@@ -466,7 +472,7 @@ def generated_plot(seed):
         ),
         "crowding": table(
             basal_area_m2_per_ha=rising(crowding_rows, 0, 50),
-            growth_percent=[100] + rising(crowding_rows - 1, 0, 40)[::-1],
+            growth_percent=[90 if seed % 10 == 0 else 100] + rising(crowding_rows - 1, 0, 40)[::-1],
             loss_percent=rising(crowding_rows, 0, rng.choice([0, 5, 30, 100])),
         ),
         "taper": table(
@@ -540,6 +546,8 @@ for pattern in [
     r"Fell at age \d+\.\n\nSCHEDULE",
     "This harvest age is limited by the growth data",
     "the crowding data ends",
+    "The crowding data starts",
+    "The growth data starts",
     "never-thinned harvest age is limited",
     "never-thinned stand outgrows",
     "doesn't pay",
@@ -574,6 +582,8 @@ for pattern in [
     r"\AThin at ages",
     "This harvest age is limited by the growth data",
     "the crowding data ends",
+    "The crowding data starts",
+    "The growth data starts",
     "still assumes replanting",
     "not the girth",
     "never-thinned harvest age is limited",
