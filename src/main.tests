@@ -628,3 +628,28 @@ test "growth data that starts after a planned cut is warned of" with scenarios {
       """)
   })
 }
+
+test "a family that no one felling pays is told that saving the planned cuts would" with scenarios {
+  set_time_limit(120s)
+  thinned = `[{"age": 8, "trees": 100}, {"age": 14, "trees": 90}]`
+  with_plot(example_with(15, 330, 20.4, thinned), () => {
+    expect expense_answer(120_000_000, 16) == [
+      "Felling then raises Rp 74,104,650, which is Rp 45,895,350 short.",
+      "If the planned thinnings are made, no later felling up to the planned harvest raises enough.",
+      "Saving the cash of every planned cut from age 17 to 21 raises Rp 151,323,914, which covers the expense.",
+    ]
+  })
+}
+
+// The thinnings are at ages 10, 16 and 22.
+test "the saved cash counts the thinning in the expense's year, and may fall short" with scenarios {
+  set_time_limit(120s)
+  example = samples.example()
+  with_plot(json.encode(plot.Plot { ..example, growth: example.growth[5..] }), () => {
+    expect expense_answer(400_000_000, 16) == [
+      "Felling then raises Rp 39,787,777, which is Rp 360,212,223 short.",
+      "If the planned thinnings are made, no later felling up to the planned harvest raises enough.",
+      "Saving the cash of every planned cut from age 16 to 30 raises Rp 334,185,100, which is Rp 65,814,900 short.",
+    ]
+  })
+}
