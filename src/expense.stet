@@ -127,6 +127,11 @@ pub fn answer(plot: Plot, best: Schedule, land_value: F64, expense: Expense) -> 
     }
   }
 
+  // A family is only told that nothing will do if no thinning is left that it could skip or save.
+  claim if result is :falls_short(_, none) {
+    every cut in best.thinnings { cut.age < expense.age }
+  }
+
   if expense.age >= best.harvest.age {
     cash = best.harvest.net()
     return if cash >= expense.rupiah { :harvest_covers(cash) } else { :harvest_falls_short(cash) }
