@@ -18,6 +18,7 @@ None.
    and `min_years_apart`, counting those already made.
 8. A family is never told that too little cash will do, to fell the plot in a year whose planned
    thinning would cover the expense, or that no later felling up to the harvest will do when one would.
+   If a thinning is still planned, that's only said of fellings that follow the planned thinnings.
 9. A family is never offered an early felling for an expense without being told of the first later
    planned cut that would cover it, or that there is none.
 10. A family is never told to keep to the schedule for an expense when the cut that's named raises too
@@ -26,6 +27,7 @@ None.
 12. The thinning that `--fewest-trees` names covers the expense, and one tree fewer wouldn't.
 13. `--fewest-trees` adds at most one line, at the end, and changes nothing else in the report.
 14. Each warning appears exactly when it applies, and changes no advice and no exit code.
+15. Saved cash is said to cover an expense exactly when it does.
 
 ## Other rules that a user would notice
 - Ages are whole years. A year's growth and losses follow from the basal area that it starts with,
@@ -69,8 +71,10 @@ None.
   by felling the whole plot. Income from earlier thinnings is taken to be spent, and no extra thinning
   is offered without `--fewest-trees`. An expense is a surprise, so no year before it is offered.
 - An answer that names a felling that raises enough, before the planned harvest, goes on to the first
-  planned cut after the expense's age whose own net cash is enough, or says that there's none. Cuts
-  aren't added together. No other answer has that line.
+  planned cut after the expense's age whose own net cash is enough, or says that there's none. That
+  line doesn't add cuts together, and no other answer has it.
+- The planned cuts' cash is only added up where no one cut or felling is enough. A cut that loses money
+  counts against that sum. It may come in after the expense is due.
 - An expense at or after the planned harvest is compared with that harvest's cash alone. If it's too
   little, the answer says so, and that no later harvest was tried. If it's enough and the expense comes
   in a later year, the answer says that the cash has to be saved.

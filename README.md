@@ -36,6 +36,14 @@ the expense by itself, or says that there's none. An expense at or after the pla
 with that harvest's cash. The family is told to keep to the schedule only if that's enough, and to save
 it if the expense comes in a later year.
 
+**Expense answers don't try skipping a planned thinning,** though a felling might then raise more. If
+no felling is enough, and a thinning is planned at or after the expense's age, the answer adds up the
+net cash of the planned cuts from then on, with no interest or upkeep. For Rp 120 million at age 16, on
+the standing plot [below](#a-plot-thats-already-standing), it ends:
+
+    If the planned thinnings are made, no later felling up to the planned harvest raises enough.
+    Saving the cash of every planned cut from age 17 to 21 raises Rp 151,323,914, which covers the expense.
+
 Warnings come under the first line, in this order, if:
 - the harvest age is limited by the growth data
 - the stand outgrows the crowding data
@@ -181,7 +189,10 @@ A family's expense:
 - An expense before the harvest is met by that year's planned thinning if that's enough, and otherwise
   by felling in that year. If that's too little as well, the answer names the first later age, up to
   the planned harvest, at which either is enough, and again prefers the thinning. It names no age only
-  if there is none.
+  if there is none, with the planned thinnings made.
+- In that case it gives the cash that could be saved, exactly when a thinning is planned at or after the
+  expense's age. That's the sum of the planned cuts from then on, and the first of them is named.
+- The words for an amount of cash, saved or not, say that it covers the expense exactly when it does.
 - Whenever an early felling is offered, the answer also names the first planned cut after the expense
   that would cover it alone. It says that there's no such cut only if there is none.
 - An expense at or after the harvest is called short exactly when the harvest's cash is too little.

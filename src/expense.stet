@@ -23,6 +23,11 @@ pub type Answer =
   | harvest_falls_short(cash: Int)  // It comes by then, but raises too little.
   | covered(Source)
   | falls_short(cash: Int, first_enough: Source?)
+  // But there's still a thinning, whose cash could be saved.
+  | no_one_cut_enough(cash: Int, Savings)
+
+// The net cash of every planned cut from the one at `first_age` through the harvest.
+pub data Savings { first_age: Age, cash: Int }
 
 spec fn Source.age(self) -> Age {
   match self {
@@ -34,7 +39,7 @@ spec fn Source.age(self) -> Age {
 // What the answer suggests, now or later.
 spec fn Answer.source(self) -> Source? {
   match self {
-    :harvest_covers(_) | :harvest_falls_short(_) => none
+    :harvest_covers(_) | :harvest_falls_short(_) | :no_one_cut_enough(_, _) => none
     :covered(source) => source
     :falls_short(_, later) => later
   }
@@ -110,7 +115,7 @@ pub fn answer(plot: Plot, best: Schedule, land_value: F64, expense: Expense) -> 
   }
 
   claim if result is :covered(source) { source.age() == expense.age }
-  claim if result is :falls_short(cash, _) {
+  claim if result is :falls_short(cash, _) | :no_one_cut_enough(cash, _) {
     cash < expense.rupiah and cash == early.harvest_at(plot, best, land_value, expense.age).cash
   }
 
@@ -121,7 +126,7 @@ pub fn answer(plot: Plot, best: Schedule, land_value: F64, expense: Expense) -> 
     }
   }
 
-  claim if result is :falls_short(_, none) {
+  claim if result is :falls_short(_, none) | :no_one_cut_enough(_, _) {
     every age in expense.age..=best.harvest.age {
       nothing_would_do(plot, best, land_value, expense.rupiah, age)
     }
@@ -130,6 +135,17 @@ pub fn answer(plot: Plot, best: Schedule, land_value: F64, expense: Expense) -> 
   // A family is only told that nothing will do if no thinning is left that it could skip or save.
   claim if result is :falls_short(_, none) {
     every cut in best.thinnings { cut.age < expense.age }
+  }
+
+  // Otherwise it's told of all the cash that's planned from the expense on, and of no other.
+  claim if result is :no_one_cut_enough(_, saved) {
+    saved.cash == best.cuts().sum(cut => if cut.age >= expense.age { cut.net() } else { 0 })
+  }
+
+  claim if result is :no_one_cut_enough(_, saved) {
+    saved.first_age >= expense.age
+      and (any cut in best.thinnings { cut.age == saved.first_age })
+      and every cut in best.thinnings { cut.age < expense.age or cut.age >= saved.first_age }
   }
 
   if expense.age >= best.harvest.age {
@@ -152,7 +168,15 @@ pub fn answer(plot: Plot, best: Schedule, land_value: F64, expense: Expense) -> 
     }
   }
 
-  :falls_short(cash, none)
+  saved = savings_from(best, expense.age) else return :falls_short(cash, none)
+  :no_one_cut_enough(cash, saved)
+}
+
+// Returns none if only the harvest is left.
+fn savings_from(best: Schedule, age: Int) -> Savings? {
+  thinnings = best.thinnings.filter(cut => cut.age >= age)
+  first = try thinnings.first()
+  Savings { first_age: first.age, cash: thinnings.sum(cut => cut.net()) + best.harvest.net() }
 }
 
 // Returns the gentlest way to raise enough at this age.

@@ -25,7 +25,13 @@ test "an expense that felling can't cover gets the first age that would" {
   expect ask(2 * thinning_cash + 1, 5)
     is :falls_short(3_927_000, some(:felling(EarlyHarvest { age: 7, .. }, _)))
   expect ask(harvest_cash, 5) is :falls_short(_, some(:felling(EarlyHarvest { age: 10, .. }, _)))
-  expect ask(harvest_cash + 1, 5) is :falls_short(_, none)
+  expect ask(harvest_cash + 1, 5) is :no_one_cut_enough(3_927_000, _)
+}
+
+test "cash can be saved from a thinning in the expense's year or later, and not from an earlier one" {
+  saved = Savings { first_age: 5, cash: thinning_cash + harvest_cash }
+  expect ask(harvest_cash + 1, each(4, 5)) is :no_one_cut_enough(_, told) and told == saved
+  expect ask(harvest_cash + 1, 6) is :falls_short(_, none)
 }
 
 test "an expense at or after the planned harvest needs no early felling" {

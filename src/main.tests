@@ -179,6 +179,11 @@ test "says how to meet a family expense" with scenarios {
     ]
     expect expense_answer(Int.max_value(), 1) == [
       "Felling then raises no cash.",
+      "If the planned thinnings are made, no later felling up to the planned harvest raises enough.",
+      "Saving the cash of every planned cut from age 8 to 12 raises Rp 18,695,591, which is Rp 9,223,372,036,836,080,216 short.",
+    ]
+    expect expense_answer(17_000_000, 9) == [
+      "Felling then raises Rp 6,610,570, which is Rp 10,389,430 short.",
       "No later felling, up to the planned harvest, raises enough.",
     ]
     expect expense_answer(17_000_000, 12) == [

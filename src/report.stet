@@ -290,6 +290,11 @@ fn expense_text(plot: Plot, best: Schedule, land_value: F64, due: Expense) -> Te
       "Felling then {raises(cash, due)}.",
       "No later felling, up to the planned harvest, raises enough.",
     ]
+    :no_one_cut_enough(cash, saved) => [
+      "Felling then {raises(cash, due)}.",
+      "If the planned thinnings are made, no later felling up to the planned harvest raises enough.",
+      "Saving the cash of every planned cut from age {saved.first_age} to {best.harvest.age} {raises(saved.cash, due)}.",
+    ]
   }
 
   if answer is :harvest_covers(_) and due.age > best.harvest.age {
@@ -327,6 +332,8 @@ pub fn fewest_trees_line(plot: Plot, best: Schedule, due: Expense) -> Text {
 }
 
 fn raises(cash: Int, due: Expense) -> Text {
+  claim result.ends_with("covers the expense") == (cash >= due.rupiah)
+
   if cash <= 0 {
     "raises no cash"
   } else if cash < due.rupiah {

@@ -103,6 +103,26 @@ test "there's nothing to wait for if the felling that's named is the planned har
   ]
 }
 
+// The cuts at 13, 21 and 30 bring Rp 317,960,306.
+test "saved cash covers an expense up to its last rupiah" {
+  (rupiah, verdict) = each((317_960_306, "covers the expense"), (317_960_307, "is Rp 1 short"))
+  expect example_answer(rupiah, each(11, 13))[2]
+    == "Saving the cash of every planned cut from age 13 to 30 raises Rp 317,960,306, which {verdict}."
+}
+
+// The plain plot's thinning sells for Rp 1,963,500, and its harvest for Rp 15,708,000.
+test "a planned cut that loses money counts against the saved cash" {
+  (per_cut, words) = each(
+    (2_000_000, "raises Rp 13,671,500, which is Rp 328,500 short"),
+    (8_835_750, "raises no cash"),
+    (20_000_000, "raises no cash"),
+  )
+  plot = Plot { ..plain(), costs: Costs { per_cut } }
+  best = schedule.follow(plot, [Choice { age: 5, steps: 5 }], 10)
+  expect answer_lines(plot, best, 14_000_000, 5)[2]
+    == "Saving the cash of every planned cut from age 5 to 10 {words}."
+}
+
 test "a family isn't told to keep to a harvest that leaves it short" {
   (rupiah, short) = each((260_000_000, "21,814,736"), (238_185_265, "1"))
   expect example_answer(rupiah, each(30, 31)) == [

@@ -296,7 +296,7 @@ def check_agrees_with_table(printed, answer, rupiah, due_age):
     enough = [age for age, cash, *_ in read_early_table(printed) if age > start and cash >= rupiah]
     if first := re.search(r"first raises enough at age (\d+)", answer):
         assert all(age >= int(first[1]) for age in enough), (rupiah, answer, enough)
-    if "No later felling" in answer:
+    if "no later felling" in answer.lower():
         assert not enough, (rupiah, answer, enough)
 
 
@@ -344,7 +344,12 @@ def check_expense(best, fellings, rupiah, age):
         expected = f"That year's thinning {raises(thinning_cash[age])}. Keep to the schedule."
     else:
         expected = f"Felling then {raises(fellings[age - fellings[0].age].cash)}. "
-        if not enough:
+        saved = [cut for cut in best.cuts if cut.age >= age]
+        if not enough and len(saved) > 1:
+            expected += "If the planned thinnings are made no later felling up to the planned harvest"
+            expected += f" raises enough. Saving the cash of every planned cut from age {saved[0].age}"
+            expected += f" to {saved[-1].age} {raises(sum(cut.net for cut in saved))}."
+        elif not enough:
             expected += "No later felling up to the planned harvest raises enough."
         elif enough[0].age == age:
             expected += f"It costs Rp COST against keeping to the schedule. {if_it_can_wait()}"
@@ -376,6 +381,8 @@ def telling_expenses(best, fellings):
         (max(felling.cash for felling in fellings), first_age),
         (best.cuts[-1].net, best.cuts[-1].age + 1),
         (best.cuts[0].net, first_age),
+        (sum(cut.net for cut in best.cuts), best.cuts[0].age),
+        (sum(cut.net for cut in best.cuts[1:]), best.cuts[0].age + 1),
         (best.cuts[0].net, best.cuts[0].age + 1),
         (fellings[best.cuts[0].age - first_age].cash, best.cuts[0].age + 1),
     ]
@@ -563,6 +570,8 @@ for pattern in [
     "It costs Rp",
     "felling first raises enough",
     "No later felling",
+    "Saving the cash .* covers the expense",
+    "Saving the cash .* short",
     r"schedule\. If it can wait the planned thinning",
     r"schedule\. If it can wait the planned harvest",
     r"schedule\. No later planned",
@@ -596,6 +605,7 @@ for pattern in [
     "It costs Rp",
     "felling first raises enough",
     "If it can wait the planned thinning",
+    "Saving the cash",
     r"(?s)standing at age (\d+)\n.* trees at age \1 raises",
     "No thinning at age",
 ]:
