@@ -658,3 +658,11 @@ test "the saved cash counts the thinning in the expense's year, and may fall sho
     ]
   })
 }
+
+test "a second expense is refused" with scenarios {
+  with_plot(samples.example_json.utf8_lossy(), () => {
+    result = run_command("plot.json --expense 50000000 --at-age 12 --expense 1000000 --at-age 13")
+    expect result.exit_code == 2 and result.stdout == ""
+    expect result.stderr.lines()[0].contains("--expense")
+  })
+}
