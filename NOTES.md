@@ -83,6 +83,8 @@ None.
   `min_years_apart`.
 - That thinning takes the place of the year's planned one, but not of one that `standing` says was made
   today. It's then a cut of its own, with its own `per_cut`, and its line counts only the further trees.
+- An option that takes a value is refused the second time even if the value is the same.
+  `--fewest-trees` may be repeated.
 - `"standing": null` means bare land, as if it were left out.
 - A plot file with an unknown name is refused. So is one beyond 200 years, 300 cm, 60 m, a million
   trees, 10,000 ha, Rp 1 billion for a m3 or a tree, or Rp 1 trillion for any other cost. The discount

@@ -57,7 +57,8 @@ Warnings come under the first line, in this order, if:
   is named.
 
 They change no advice, and the exit code is 0 even then. It's 2 for a wrong option or plot file, and 3
-if the output couldn't be written.
+if the output couldn't be written. An option that takes a value is refused if it's given twice, so run
+the command once for each expense.
 
 Only a harvest at the very end of the growth data is flagged, and the data can't tell what lies beyond
 it. **With no flag, an age past the data may still be better,** once trunks reach a dearer price class.
@@ -210,7 +211,9 @@ A family's expense:
 - Working out a trunk's top, diameters and volumes from the taper curve.
 - Each cut's cash, the income, the land value and the cost of felling early.
 - The never-thinned comparison, the notes under it, and those on the next planting.
-- Reading the plot file, the values of fields that are left out, and refusing an expense before today.
+- Reading the plot file, the values of fields that are left out, and refusing an expense before today
+  or an option that's given twice.
+- That a warning changes no advice and no exit code.
 - That `--fewest-trees` changes nothing else in the report, and is refused without an expense.
 - That the report prints these numbers, warnings and answers faithfully. That includes the order of
   the warnings, and when it says to keep to the schedule, or to save the harvest's cash.

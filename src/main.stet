@@ -32,7 +32,7 @@ fn complain(exit_code: u8, message: Str) -> u8 {
 }
 
 fn main() -> u8 {
-  options = cli.read<Options>("teak") catch e { return cli.report(e) }
+  options = cli.read<Options>("teak", reject_repeats: true) catch e { return cli.report(e) }
   source = io.read(options.plot_file.path()) catch e { return complain(2, "{e}") }
   land = plot.read(source) catch e { return complain(2, "invalid plot: {e}") }
   if options.at_age is some(age) and age < land.today() {

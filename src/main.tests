@@ -666,3 +666,21 @@ test "a second expense is refused" with scenarios {
     expect result.stderr.lines()[0].contains("--expense")
   })
 }
+
+test "each option that takes a value is refused a second time, even with the same value"
+    with scenarios {
+  (option, value) = each(("--expense", 5), ("--at-age", 6), ("--search-width", 58))
+  again = each("{option} {value}", "{option}=7")
+  with_plot(small_plot, () => {
+    expect run_command("plot.json --expense 5 --at-age 6 --search-width 58 {again}")
+      == refusal("{option} was given twice (see --help)")
+  })
+}
+
+test "--fewest-trees takes no value, so it may be given twice" with scenarios {
+  with_plot(small_plot, () => {
+    command = "plot.json --expense 5 --at-age 6 --fewest-trees"
+    once = run_command(command)
+    expect once.exit_code == 0 and run_command("{command} --fewest-trees") == once
+  })
+}
