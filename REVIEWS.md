@@ -84,3 +84,5 @@ These go on from the list above. Again the worst come first, and each starts fro
     `max_count` both 5, the warning offers that as a way to compare all, but there are up to 17 billion
     schedules. A width of 10 million took 2.5 GB, and 30 million took 7.3 GB and 2 minutes. Both gave the
     warning again, and the same advice that the usual width gives in 6 seconds.
+
+The owner has since settled questions 1, 3, 4, 6 and 8, and README.md says what the program now does.
