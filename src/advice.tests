@@ -70,17 +70,8 @@ test "the advice is never worse than not thinning" (small: SmallPlot) {
   expect advice.best.land_value(plot) >= advice.unthinned.land_value(plot) - 1e-3
 }
 
-// By age 53 a rupiah is worth 1e-16 of one at planting, so the land values differ only by rounding.
 test "where nothing may be thinned, the never-thinned harvest is the advised one" {
-  plot = Plot {
-    ..roomy(100.0),
-    growth: [GrowthRow { age: 60, diameter_cm: 60.0, height_m: 3.0 }],
-    prices: [price(each(50.0, 51.0, 52.0, 53.0), [1.0], 1_000_000)],
-    costs: Costs { planting: each(1..=8) * 5_000_000, upkeep_per_year: 400_000 },
-    thinning: ThinningRules { max_percent: 0 },
-  }
-
-  advice = advise(plot)
+  advice = advise(samples.steeply_discounted())
   expect advice.unthinned.harvest.age == advice.best.harvest.age
 }
 

@@ -1,6 +1,6 @@
 import ./advice
-import ./plot { Costs, GrowthRow, ThinningRules }
-import ./samples { SmallPlot, plain, price, standing }
+import ./plot { Costs }
+import ./samples { SmallPlot, plain, standing }
 import ./schedule { Choice }
 
 test "the cash and the cost, worked out by hand" {
@@ -53,18 +53,8 @@ test "the cost is the fall in the value of all plantings, as seen from the first
   }
 }
 
-// No log sells before age 50, and by then a rupiah is worth less than 1e-15 of one at planting. So
-// the land values of the late harvests differ only in their last digit, if at all.
 test "felling early is no gain even where the land values are too close to tell apart" {
-  plot = Plot {
-    ..plain(),
-    discount_percent: 100.0,
-    growth: [GrowthRow { age: 60, diameter_cm: 60.0, height_m: 3.0 }],
-    prices: [price(each(50.0, 51.0, 52.0, 53.0), [1.0], 1_000_000)],
-    costs: Costs { planting: each(1..=8) * 5_000_000, upkeep_per_year: 400_000 },
-    thinning: ThinningRules { max_percent: 0 },
-  }
-
+  plot = samples.steeply_discounted()
   best = advice.advise(plot).best
   expect harvests(plot, best, best.land_value(plot)).filter(harvest => harvest.cost < 0.0) == []
 }

@@ -1,35 +1,34 @@
 // These tests run the real main on a simulated machine.
 import json
 import server/scenarios { CommandResult, run_command, start_command, write_file }
-import ./samples
+import ./plot { Costs, GrowthRow, Plot, Price, TaperRow, Tenths, ThinningRules }
+import ./samples { crowding, example, example_json, example_with, standing, standing_example }
 
 // The trees are cylinders that gain 2 cm and 1 m each year, so the numbers can be checked by hand.
-const small_plot = """
-  \{
-    "area_ha": 0.1,
-    "trees_planted": 100,
-    "discount_percent": 25,
-    "growth": [
-      \{ "age": 0, "diameter_cm": 0, "height_m": 0 },
-      \{ "age": 20, "diameter_cm": 40, "height_m": 20 }
-    ],
-    "crowding": [
-      \{ "basal_area_m2_per_ha": 20, "growth_percent": 100, "loss_percent": 1 },
-      \{ "basal_area_m2_per_ha": 40, "growth_percent": 0, "loss_percent": 1 }
-    ],
-    "taper": [
-      \{ "height_percent": 0, "diameter_percent": 100 },
-      \{ "height_percent": 50, "diameter_percent": 100 }
-    ],
-    "prices": [\{ "name": "A1", "min_diameter_cm": 10, "lengths_m": [2], "rupiah_per_m3": 1000000 }],
-    "costs": \{ "planting": 100000, "upkeep_per_year": 1000, "per_cut": 5000, "per_tree_cut": 10 },
-    "thinning": \{ "max_percent": 30, "max_count": 1 }
+fn small_plot(min_diameter_cm: Tenths = 10.0) -> Plot {
+  Plot {
+    area_ha: 0.1,
+    trees_planted: 100,
+    discount_percent: 25.0,
+    growth: [cylinder_at(0), cylinder_at(20)],
+    crowding: [crowding(20.0, 100.0, 1.0), crowding(40.0, 0.0, 1.0)],
+    taper: [0.0, 50.0].map(height_percent => TaperRow { height_percent, diameter_percent: 100.0 }),
+    prices: [Price { name: "A1", min_diameter_cm, lengths_m: [2.0], rupiah_per_m3: 1_000_000 }],
+    costs: Costs { planting: 100_000, upkeep_per_year: 1_000, per_cut: 5_000, per_tree_cut: 10 },
+    thinning: ThinningRules { max_percent: 30, max_count: 1 },
   }
-  """
+}
 
-fn with_plot(plot_json: Str, scene: fn()) {
+fn cylinder_at(age: Int) -> GrowthRow {
+  GrowthRow { age, diameter_cm: 2.0 * F64(age), height_m: F64(age) }
+}
+
+fn with_plot(land: Plot, scene: fn()) { with_plot_file(json.encode(land), scene) }
+
+// This is for a file as an adviser wrote it, and for one that no Plot could hold.
+fn with_plot_file(contents: [u8], scene: fn()) {
   scenarios.run(main, autostart: false, () => {
-    write_file("plot.json", plot_json)
+    write_file("plot.json", contents)
     scene()
   })
 }
@@ -39,7 +38,7 @@ fn refusal(message: Str) -> CommandResult {
 }
 
 test "prints the schedule, the logs, the income and the cost of felling early" with scenarios {
-  with_plot(small_plot, () => {
+  with_plot(small_plot(), () => {
     stdout = """
       Thin at age 8. Fell at age 12.
 
@@ -81,11 +80,7 @@ test "prints the schedule, the logs, the income and the cost of felling early" w
 }
 
 test "a harvest at the end of the growth data is flagged" with scenarios {
-  short_data = small_plot.replace(
-    `"age": 20, "diameter_cm": 40, "height_m": 20`,
-    `"age": 8, "diameter_cm": 16, "height_m": 8`,
-  )
-  with_plot(short_data, () => {
+  with_plot(Plot { ..small_plot(), growth: [cylinder_at(0), cylinder_at(8)] }, () => {
     expect run_command("plot.json").stdout.starts_with("""
       Don't thin. Fell at age 8.
 
@@ -98,17 +93,15 @@ test "a harvest at the end of the growth data is flagged" with scenarios {
 }
 
 test "a stand that outgrows the crowding data is flagged" with scenarios {
-  with_plot(
-    small_plot.replace(`ha": 40, "growth_percent": 0`, `ha": 21, "growth_percent": 100`),
-    () => {
-      expect run_command("plot.json").stdout.contains("but the crowding data ends at 21.\n")
-    },
-  )
+  rows = [crowding(20.0, 100.0, 1.0), crowding(21.0, 100.0, 1.0)]
+  with_plot(Plot { ..small_plot(), crowding: rows }, () => {
+    expect run_command("plot.json").stdout.contains("but the crowding data ends at 21.\n")
+  })
 }
 
 // Unthinned, these trees are still growing into their price class when the data ends.
 test "a never-thinned harvest at the end of the growth data is flagged" with scenarios {
-  with_plot(small_plot.replace(`"min_diameter_cm": 10`, `"min_diameter_cm": 25`), () => {
+  with_plot(small_plot(min_diameter_cm: 25.0), () => {
     printed = run_command("plot.json").stdout
     expect printed.starts_with("Thin at age 7. Fell at age 14.\n\nSCHEDULE")
     expect printed.contains("""
@@ -121,20 +114,19 @@ test "a never-thinned harvest at the end of the growth data is flagged" with sce
 }
 
 test "a never-thinned stand that outgrows the crowding data is flagged" with scenarios {
-  with_plot(
-    small_plot.replace(`ha": 40, "growth_percent": 0`, `ha": 30, "growth_percent": 50`),
-    () => {
-      printed = run_command("plot.json").stdout
-      expect printed.starts_with("Thin at age 8. Fell at age 12.\n\nSCHEDULE")
-      expect printed.contains(
-        "The never-thinned stand outgrows the crowding data, so its value may be overstated.\n\n"
-      )
-    },
-  )
+  rows = [crowding(20.0, 100.0, 1.0), crowding(30.0, 50.0, 1.0)]
+  with_plot(Plot { ..small_plot(), crowding: rows }, () => {
+    printed = run_command("plot.json").stdout
+    expect printed.starts_with("Thin at age 8. Fell at age 12.\n\nSCHEDULE")
+    expect printed.contains(
+      "The never-thinned stand outgrows the crowding data, so its value may be overstated.\n\n"
+    )
+  })
 }
 
 test "a plot that loses all of its trees doesn't pay" with scenarios {
-  with_plot(small_plot.replace(`"loss_percent": 1`, `"loss_percent": 100`), () => {
+  rows = [crowding(20.0, 100.0, 100.0), crowding(40.0, 0.0, 100.0)]
+  with_plot(Plot { ..small_plot(), crowding: rows }, () => {
     printed = run_command("plot.json").stdout
     expect printed.contains("WARNING: Teak doesn't pay here at a discount rate of 25%.")
     expect printed.contains("0 thinned + 100 lost + 0 felled = 100 planted")
@@ -144,7 +136,7 @@ test "a plot that loses all of its trees doesn't pay" with scenarios {
 
 // The small plot has 1 + 3 * 3 schedules by age 3, and 13 once it's thinned at age 4.
 test "a search that had to drop schedules says so" with scenarios {
-  with_plot(small_plot, () => {
+  with_plot(small_plot(), () => {
     expect run_command("plot.json --search-width 10").stdout.contains(
       "WARNING: There were too many schedules to compare them all for harvests after age 4."
     )
@@ -160,7 +152,7 @@ fn expense_answer(rupiah: Int, age: Int, options: Str = "") -> List<Text> {
 }
 
 test "says how to meet a family expense" with scenarios {
-  with_plot(small_plot, () => {
+  with_plot(small_plot(), () => {
     expect expense_answer(2_000_000, 8) == [
       "That year's thinning raises Rp 2,166,178, which covers the expense.",
       "Keep to the schedule.",
@@ -195,7 +187,7 @@ test "says how to meet a family expense" with scenarios {
 
 // No log sells before the thinning at age 8.
 test "a family that has to wait isn't told to fell when a thinning would do" with scenarios {
-  with_plot(small_plot.replace(`"min_diameter_cm": 10`, `"min_diameter_cm": 15`), () => {
+  with_plot(small_plot(min_diameter_cm: 15.0), () => {
     expect expense_answer(2_166_178, 7) == [
       "Felling then raises no cash.",
       "The planned thinning at age 8 raises Rp 2,166,178, which covers the expense.",
@@ -204,7 +196,7 @@ test "a family that has to wait isn't told to fell when a thinning would do" wit
 }
 
 test "an expense needs both an amount and an age" with scenarios {
-  with_plot(small_plot, () => {
+  with_plot(small_plot(), () => {
     result = run_command(
       "plot.json {each("--expense 5", "--at-age 5", "--expense 0 --at-age 5", "--expense 5 --at-age 0")}"
     )
@@ -213,7 +205,7 @@ test "an expense needs both an amount and an age" with scenarios {
 }
 
 test "a missing or invalid plot is refused" with scenarios {
-  with_plot(small_plot.replace(`"area_ha": 0.1`, `"area_ha": 0`), () => {
+  with_plot_file(example_json.replace(`"area_ha": 0.5`, `"area_ha": 0`), () => {
     expect run_command("other.json") == refusal(`"other.json": no such file or folder`)
     expect run_command("plot.json") == refusal(`invalid plot: "area_ha": must be 0.001 to 10000.0`)
     expect run_command("").exit_code == 2
@@ -222,32 +214,16 @@ test "a missing or invalid plot is refused" with scenarios {
 }
 
 test "a reader that goes away ends the tool with 141" with scenarios {
-  with_plot(small_plot, () => {
+  with_plot(small_plot(), () => {
     process = start_command("plot.json")
     process.close_output()
     expect process.wait_for_exit(1m) == 141
   })
 }
 
-fn with_standing(
-  plot_json: Str,
-  age: Int,
-  trees: Int,
-  diameter_cm: F64,
-  thinned: Str = "[]",
-) -> Text {
-  fields =
-    "\"age\": {age}, \"trees\": {trees}, \"diameter_cm\": {diameter_cm}, \"thinned\": {thinned}"
-  plot_json.replace(`"thinning"`, "\"standing\": \{ {fields} }, \"thinning\"")
-}
-
-fn example_with(age: Int, trees: Int, diameter_cm: F64, thinned: Str = "[]") -> Text {
-  with_standing(samples.example_json.utf8_lossy(), age, trees, diameter_cm, thinned)
-}
-
 test "a plot that was never thinned can be thinned today" with scenarios {
   set_time_limit(120s)
-  with_plot(example_with(15, 456, 19.5), () => {
+  with_plot(example_with(standing(15, 456, 19.5)), () => {
     stdout = """
       Thin at ages 15, 18 and 22. Fell at age 32.
       Next planting: Thin at ages 10, 13 and 21. Fell at age 30.
@@ -309,8 +285,7 @@ test "a plot that was never thinned can be thinned today" with scenarios {
 
 test "a plot that was thinned last year has to wait, and has one thinning left" with scenarios {
   set_time_limit(120s)
-  thinned = `[{"age": 8, "trees": 100}, {"age": 14, "trees": 90}]`
-  with_plot(example_with(15, 330, 20.4, thinned), () => {
+  with_plot(standing_example(), () => {
     stdout = """
       Thin at age 17. Fell at age 21.
       Next planting: Thin at ages 10, 13 and 21. Fell at age 30.
@@ -358,8 +333,8 @@ test "a plot that was thinned last year has to wait, and has one thinning left" 
 
 test "a plot that's to be felled today has no table of early fellings" with scenarios {
   set_time_limit(120s)
-  thinned = `[{"age": 5, "trees": 40}, {"age": 6, "trees": 30}, {"age": 12, "trees": 230}, {"age": 24, "trees": 10}]`
-  with_plot(example_with(24, 200, 27.3, thinned), () => {
+  thinned = [(5, 40), (6, 30), (12, 230), (24, 10)]
+  with_plot(example_with(standing(24, 200, 27.3, thinned)), () => {
     stdout = """
       Don't thin. Fell at age 24.
       Next planting: Thin at ages 10, 13 and 21. Fell at age 30.
@@ -390,7 +365,7 @@ test "a plot that's to be felled today has no table of early fellings" with scen
 
 test "trees at the end of the growth data are felled today, and flagged" with scenarios {
   set_time_limit(120s)
-  with_plot(example_with(50, 80, 45.0), () => {
+  with_plot(example_with(standing(50, 80, 45.0)), () => {
     stdout = """
       Don't thin. Fell at age 50.
       Next planting: Thin at ages 10, 13 and 21. Fell at age 30.
@@ -429,17 +404,15 @@ test "trees at the end of the growth data are felled today, and flagged" with sc
 
 test "the next planting has its own notes, and decides whether teak pays" with scenarios {
   set_time_limit(120s)
-  example = samples.example()
-  short_data = plot.Plot {
-    ..example,
-    growth: example.growth[..4],
-    crowding: example.crowding[..2],
-    costs: plot.Costs { ..example.costs, planting: 60_000_000 },
-    thinning: plot.ThinningRules { ..example.thinning, max_count: 2, first_age: 9 },
-    standing: samples.standing(2, 550, 4.5),
+  short_data = Plot {
+    ..example_with(standing(2, 550, 4.5)),
+    growth: example().growth[..4],
+    crowding: example().crowding[..2],
+    costs: Costs { ..example().costs, planting: 60_000_000 },
+    thinning: ThinningRules { ..example().thinning, max_count: 2, first_age: 9 },
   }
 
-  with_plot(json.encode(short_data), () => {
+  with_plot(short_data, () => {
     stdout = """
       Don't thin. Fell at age 15.
       Next planting: Don't thin. Fell at age 15.
@@ -495,15 +468,17 @@ test "the next planting has its own notes, and decides whether teak pays" with s
 }
 
 test "impossible standing trees are refused" with scenarios {
-  thinned = `[{"age": 8, "trees": 100}, {"age": 14, "trees": 90}]`
-  with_plot(each(example_with(15, 361, 19.5, thinned), example_with(51, 80, 45.0)), () => {
+  too_many = json.encode(standing_example()).replace(`"trees":330`, `"trees":361`)
+  oldest = json.encode(example_with(standing(50, 80, 45.0)))
+  too_old = oldest.replace(`"age":50,"trees"`, `"age":51,"trees"`)
+  with_plot_file(each(too_many, too_old), () => {
     result = run_command("plot.json")
     expect result.exit_code == 2 and result.stdout == "" and result.stderr.contains("standing")
   })
 }
 
 test "an expense before today is refused" with scenarios {
-  with_plot(example_with(15, 456, 19.5), () => {
+  with_plot(example_with(standing(15, 456, 19.5)), () => {
     expect run_command("plot.json --expense 20000000 --at-age 14")
       == refusal("--at-age can't be before the trees' age today, which is 15")
   })
@@ -511,7 +486,7 @@ test "an expense before today is refused" with scenarios {
 
 // Trees of age 19 have too few plans to narrow, and those of age 1 narrow as soon as seedlings do.
 test "schedules that were dropped for either planting get one warning" with scenarios {
-  with_plot(with_standing(small_plot, each(1, 19), 100, 2.0), () => {
+  with_plot(Plot { ..small_plot(), standing: standing(each(1, 19), 100, 2.0) }, () => {
     printed = run_command("plot.json --search-width 10").stdout
     expect printed.count("too many schedules") == 1 and printed.contains("harvests after age 4.")
   })
@@ -520,7 +495,7 @@ test "schedules that were dropped for either planting get one warning" with scen
 test "--fewest-trees adds a line to the end of the report, and changes nothing else"
     with scenarios {
   set_time_limit(120s)
-  with_plot(samples.example_json.utf8_lossy(), () => {
+  with_plot_file(example_json, () => {
     command = "plot.json --expense 10000000 --at-age 15"
     stdout = run_command(command).stdout
       + "Thinning 41 of the 179 trees at age 15 raises Rp 10,135,705, which covers the expense.\n"
@@ -531,8 +506,7 @@ test "--fewest-trees adds a line to the end of the report, and changes nothing e
 test "--fewest-trees thins a standing plot today, though it was thinned last year" with scenarios {
   set_time_limit(120s)
   (rupiah, trees, cash) = each((10_173_282, 54, "10,173,282"), (10_173_283, 55, "10,375,565"))
-  thinned = `[{"age": 8, "trees": 100}, {"age": 14, "trees": 90}]`
-  with_plot(example_with(15, 330, 20.4, thinned), () => {
+  with_plot(standing_example(), () => {
     expect run_command("plot.json --expense {rupiah} --at-age 15 --fewest-trees").stdout
       .ends_with("""
         If it can wait, the planned thinning at age 17 raises Rp 31,749,584, with no early felling.
@@ -543,7 +517,7 @@ test "--fewest-trees thins a standing plot today, though it was thinned last yea
 }
 
 test "--fewest-trees is refused without an expense" with scenarios {
-  with_plot(small_plot, () => {
+  with_plot(small_plot(), () => {
     result = run_command("plot.json --fewest-trees{each("", " --at-age 5")}")
     expect result.exit_code == 2 and result.stdout == ""
     expect result.stderr.lines()[0].contains("--expense")
@@ -553,8 +527,7 @@ test "--fewest-trees is refused without an expense" with scenarios {
 // The 120 trees that were thinned today are already 40% of the 301 that stood.
 test "--fewest-trees thins no more in a year whose share is used up" with scenarios {
   set_time_limit(120s)
-  thinned = `[{"age": 10, "trees": 206}, {"age": 13, "trees": 120}]`
-  with_plot(example_with(13, 181, 20.0, thinned), () => {
+  with_plot(example_with(standing(13, 181, 20.0, [(10, 206), (13, 120)])), () => {
     expect expense_answer(11_800_000, 13, "--fewest-trees") == [
       "Felling then raises Rp 30,818,029, which covers the expense.",
       "It costs Rp 39,919,042, against keeping to the schedule.",
@@ -574,7 +547,7 @@ test "--fewest-trees may take what today's thinning left of the share" with scen
     ),
     (13_814_377, "No thinning at age 15 can cover the expense."),
   )
-  with_plot(example_with(15, 270, 20.4, `[{"age": 15, "trees": 60}]`), () => {
+  with_plot(example_with(standing(15, 270, 20.4, [(15, 60)])), () => {
     expect expense_answer(rupiah, 15, "--fewest-trees") == [
       "Felling then raises Rp 53,866,410, which covers the expense.",
       "It costs Rp 28,031,268, against keeping to the schedule.",
@@ -587,8 +560,7 @@ test "--fewest-trees may take what today's thinning left of the share" with scen
 // These trees are 20.4 cm thick.
 test "a girth that's entered as the diameter is warned of, and changes no advice" with scenarios {
   set_time_limit(120s)
-  thinned = `[{"age": 8, "trees": 100}, {"age": 14, "trees": 90}]`
-  with_plot(example_with(15, 330, 64.1, thinned), () => {
+  with_plot(standing_example(diameter_cm: 64.1), () => {
     result = run_command("plot.json")
     expect result.exit_code == 0 and result.stdout.starts_with("""
       Don't thin. Fell at age 15.
@@ -604,8 +576,7 @@ test "a girth that's entered as the diameter is warned of, and changes no advice
 
 test "crowding data that starts where growth is already slowed is warned of" with scenarios {
   set_time_limit(120s)
-  example = samples.example()
-  with_plot(json.encode(plot.Plot { ..example, crowding: example.crowding[2..] }), () => {
+  with_plot(Plot { ..example(), crowding: example().crowding[2..] }, () => {
     result = run_command("plot.json")
     expect result.exit_code == 0 and result.stdout.starts_with("""
       Thin at age 29. Fell at age 37.
@@ -620,8 +591,7 @@ test "crowding data that starts where growth is already slowed is warned of" wit
 
 test "growth data that starts after a planned cut is warned of" with scenarios {
   set_time_limit(120s)
-  example = samples.example()
-  with_plot(json.encode(plot.Plot { ..example, growth: example.growth[5..] }), () => {
+  with_plot(Plot { ..example(), growth: example().growth[5..] }, () => {
     result = run_command("plot.json")
     expect result.exit_code == 0 and result.stdout.starts_with("""
       Thin at ages 10, 16 and 22. Fell at age 30.
@@ -636,8 +606,7 @@ test "growth data that starts after a planned cut is warned of" with scenarios {
 
 test "a family that no one felling pays is told that saving the planned cuts would" with scenarios {
   set_time_limit(120s)
-  thinned = `[{"age": 8, "trees": 100}, {"age": 14, "trees": 90}]`
-  with_plot(example_with(15, 330, 20.4, thinned), () => {
+  with_plot(standing_example(), () => {
     expect expense_answer(120_000_000, 16) == [
       "Felling then raises Rp 74,104,650, which is Rp 45,895,350 short.",
       "If the planned thinnings are made, no later felling up to the planned harvest raises enough.",
@@ -649,8 +618,7 @@ test "a family that no one felling pays is told that saving the planned cuts wou
 // The thinnings are at ages 10, 16 and 22.
 test "the saved cash counts the thinning in the expense's year, and may fall short" with scenarios {
   set_time_limit(120s)
-  example = samples.example()
-  with_plot(json.encode(plot.Plot { ..example, growth: example.growth[5..] }), () => {
+  with_plot(Plot { ..example(), growth: example().growth[5..] }, () => {
     expect expense_answer(400_000_000, 16) == [
       "Felling then raises Rp 39,787,777, which is Rp 360,212,223 short.",
       "If the planned thinnings are made, no later felling up to the planned harvest raises enough.",
@@ -660,7 +628,7 @@ test "the saved cash counts the thinning in the expense's year, and may fall sho
 }
 
 test "a second expense is refused" with scenarios {
-  with_plot(samples.example_json.utf8_lossy(), () => {
+  with_plot_file(example_json, () => {
     result = run_command("plot.json --expense 50000000 --at-age 12 --expense 1000000 --at-age 13")
     expect result.exit_code == 2 and result.stdout == ""
     expect result.stderr.lines()[0].contains("--expense")
@@ -671,14 +639,14 @@ test "each option that takes a value is refused a second time, even with the sam
     with scenarios {
   (option, value) = each(("--expense", 5), ("--at-age", 6), ("--search-width", 58))
   again = each("{option} {value}", "{option}=7")
-  with_plot(small_plot, () => {
+  with_plot(small_plot(), () => {
     expect run_command("plot.json --expense 5 --at-age 6 --search-width 58 {again}")
       == refusal("{option} was given twice (see --help)")
   })
 }
 
 test "--fewest-trees takes no value, so it may be given twice" with scenarios {
-  with_plot(small_plot, () => {
+  with_plot(small_plot(), () => {
     command = "plot.json --expense 5 --at-age 6 --fewest-trees"
     once = run_command(command)
     expect once.exit_code == 0 and run_command("{command} --fewest-trees") == once

@@ -10,6 +10,13 @@ pub fn example() -> Plot {
   plot.read(example_json) catch e { panic("the example is invalid: {e}") }
 }
 
+pub fn example_with(trees: Standing) -> Plot { Plot { ..example(), standing: trees } }
+
+// README.md's standing plot. A test can pass another diameter, as an adviser might by mistake.
+pub fn standing_example(diameter_cm: F64 = 20.4) -> Plot {
+  example_with(standing(15, 330, diameter_cm, [(8, 100), (14, 90)]))
+}
+
 // A plot that's easy to work out by hand. Its 100 trees are cylinders that gain 2 cm and 1 m each
 // year, are never crowded and never die. Logs are 1 m long, and nothing costs anything.
 pub fn plain() -> Plot {
@@ -22,6 +29,19 @@ pub fn plain() -> Plot {
     taper: straight_taper(100.0),
     prices: [price(0.0, [1.0], 1_000_000)],
     thinning: ThinningRules { max_percent: 50 },
+  }
+}
+
+// No log sells before age 50, and by then a rupiah is worth less than 1e-15 of one at planting. So
+// the land values of the late harvests differ only in their last digit, if at all.
+pub fn steeply_discounted() -> Plot {
+  Plot {
+    ..plain(),
+    discount_percent: 100.0,
+    growth: [GrowthRow { age: 60, diameter_cm: 60.0, height_m: 3.0 }],
+    prices: [price(each(50.0, 51.0, 52.0, 53.0), [1.0], 1_000_000)],
+    costs: Costs { planting: each(1..=8) * 5_000_000, upkeep_per_year: 400_000 },
+    thinning: ThinningRules { max_percent: 0 },
   }
 }
 
