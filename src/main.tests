@@ -33,49 +33,21 @@ fn with_plot_file(contents: [u8], scene: fn()) {
   })
 }
 
+const reports = embed "reports/"
+
+// A run that succeeds, and prints just what reports/NAME.txt has.
+fn saved_report(name: Str) -> CommandResult {
+  (_, contents) = reports.first_where(file => file.0 == "{name}.txt") else panic("no such report")
+  CommandResult { stdout: contents.utf8_lossy() }
+}
+
 fn refusal(message: Str) -> CommandResult {
   CommandResult { exit_code: 2, stderr: "teak: {message}\n" }
 }
 
 test "prints the schedule, the logs, the income and the cost of felling early" with scenarios {
   with_plot(small_plot(), () => {
-    stdout = """
-      Thin at age 8. Fell at age 12.
-
-      SCHEDULE
-      Work  Age  Lost  Standing  Cut  Share    Sales Rp  Costs Rp      Net Rp
-      Thin    8     8        92   27    29%   2,171,448     5,270   2,166,178
-      Fell   12     2        63   63    all  16,535,043     5,630  16,529,413
-      27 thinned + 10 lost + 63 felled = 100 planted
-
-      EACH TRUNK
-      Age  Diameter cm  Height m     m3       Rp  Logs in m, from the stump up
-        8         16.0       8.0  0.080   80,424  A1 2.0+2.0
-       12         23.6      12.0  0.262  262,461  A1 2.0+2.0+2.0
-
-      EXPECTED INCOME, Rp
-      Sales from one planting                  18,706,491
-      Planting, upkeep and cutting                122,900
-      Net income from one planting             18,583,591
-        discounted at 25% a year                1,395,592
-      Land value, replanting forever            1,498,573
-        per hectare                            14,985,730
-        as a yearly income                        374,643
-        if never thinned, and felled at age 8   1,366,243
-
-      FELLING EARLY
-      The cost is how much more it's worth, in that year, to keep to the schedule.
-      Age    Cash Rp    Cost Rp  Cost per Rp 100 of cash
-        5  1,486,310  1,901,782                      128
-        6  2,120,246  2,490,512                      117
-        7  2,857,354  3,281,737                      115
-        8  7,393,088    656,418                        9
-        9  6,610,570  1,119,234                       17
-       10  8,036,856  2,001,042                       25
-       11  9,573,772  3,349,244                       35
-
-      """
-    expect run_command("plot.json") == CommandResult { stdout }
+    expect run_command("plot.json") == saved_report("small_plot")
   })
 }
 
@@ -224,110 +196,15 @@ test "a reader that goes away ends the tool with 141" with scenarios {
 test "a plot that was never thinned can be thinned today" with scenarios {
   set_time_limit(120s)
   with_plot(example_with(standing(15, 456, 19.5)), () => {
-    stdout = """
-      Thin at ages 15, 18 and 22. Fell at age 32.
-      Next planting: Thin at ages 10, 13 and 21. Fell at age 30.
-
-      SCHEDULE
-      So far: 0 thinned, 94 lost, 456 standing at age 15
-      Work  Age  Lost  Standing  Cut  Share     Sales Rp   Costs Rp       Net Rp
-      Thin   15     0       456  182    40%   34,659,898  2,570,000   32,089,898
-      Thin   18     8       266  106    40%   29,809,214  1,810,000   27,999,214
-      Thin   22     4       156   62    40%   44,689,724  1,370,000   43,319,724
-      Fell   32     6        88   88    all  202,414,608  1,630,000  200,784,608
-      350 thinned + 112 lost + 88 felled = 550 planted
-
-      EACH TRUNK
-      Age  Diameter cm  Height m     m3         Rp  Logs in m, from the stump up
-       15         19.5      18.5  0.202    190,439  A1 1.5+1.5+1.5+1.5+1.5, pole 2.0+3.0
-       18         22.0      20.0  0.275    281,219  A1 1.5+1.5+1.5+1.5+2.0+2.0, pole 3.0
-       22         25.6      21.6  0.406    720,802  A2 2.0+2.5, A1 1.5+1.5+1.5+2.0+1.5, pole 2.0
-       32         33.5      24.4  0.789  2,300,166  A3 2.5, A2 2.0+2.0+2.0+2.5, A1 1.5+2.0+2.0
-
-      EXPECTED INCOME, Rp
-      Sales to come                              311,573,444
-      Upkeep and cutting to come                  14,180,000
-      Net income to come                         297,393,444
-        discounted at 6% a year                  154,782,024
-      Land value, replanting forever              80,170,719
-      Trees and land today                       184,554,576
-        if left unthinned, and felled at age 15  161,700,903
-
-      FELLING EARLY
-      The cost is how much more it's worth, in that year, to keep to the schedule.
-      Age      Cash Rp     Cost Rp  Cost per Rp 100 of cash
-       15   81,530,184  22,853,673                       28
-       16   56,697,488  25,144,352                       44
-       17   63,382,828  28,579,766                       45
-       18   71,394,254  31,296,338                       44
-       19   48,251,097  36,132,007                       75
-       20   79,646,404  15,009,930                       19
-       21   85,760,454  19,785,503                       23
-       22  110,135,112   6,953,845                        6
-       23   73,779,270   9,626,360                       13
-       24   84,678,219   8,941,992                       11
-       25   95,095,876   9,351,791                       10
-       26  103,905,369  12,019,401                       12
-       27  115,639,273  12,451,227                       11
-       28  124,398,330  16,587,843                       13
-       29  135,972,510  18,683,076                       14
-       30  144,660,870  24,484,295                       17
-       31  152,222,864  32,281,254                       21
-
-      FAMILY EXPENSE of Rp 30,000,000 at age 15
-      That year's thinning raises Rp 32,089,898, which covers the expense.
-      Keep to the schedule.
-
-      """
-    expect run_command("plot.json --expense 30000000 --at-age 15") == CommandResult { stdout }
+    expect run_command("plot.json --expense 30000000 --at-age 15") == saved_report("never_thinned")
   })
 }
 
 test "a plot that was thinned last year has to wait, and has one thinning left" with scenarios {
   set_time_limit(120s)
   with_plot(standing_example(), () => {
-    stdout = """
-      Thin at age 17. Fell at age 21.
-      Next planting: Thin at ages 10, 13 and 21. Fell at age 30.
-
-      SCHEDULE
-      So far: 190 thinned, 30 lost, 330 standing at age 15
-      Work  Age  Lost  Standing  Cut  Share     Sales Rp   Costs Rp       Net Rp
-      Thin   17    10       320  128    40%   33,779,584  2,030,000   31,749,584
-      Fell   21     6       186  186    all  122,184,330  2,610,000  119,574,330
-      318 thinned + 46 lost + 186 felled = 550 planted
-
-      EACH TRUNK
-      Age  Diameter cm  Height m     m3       Rp  Logs in m, from the stump up
-       17         21.6      19.5  0.263  263,903  A1 1.5+1.5+1.5+1.5+2.0+1.5, pole 2.0+2.0
-       21         25.1      21.3  0.383  656,905  A2 2.0+2.0, A1 1.5+2.0+1.5+1.5+1.5, pole 2.0
-
-      EXPECTED INCOME, Rp
-      Sales to come                              155,963,914
-      Upkeep and cutting to come                   7,040,000
-      Net income to come                         148,923,914
-        discounted at 6% a year                  110,585,271
-      Land value, replanting forever              80,170,719
-      Trees and land today                       167,102,465
-        if left unthinned, and felled at age 21  148,432,713
-
-      FELLING EARLY
-      The cost is how much more it's worth, in that year, to keep to the schedule.
-      Age     Cash Rp     Cost Rp  Cost per Rp 100 of cash
-       15  66,003,390  20,928,356                       32
-       16  74,104,650  23,253,244                       31
-       17  80,498,960  27,910,650                       35
-       18  53,735,730  32,734,141                       61
-       19  84,351,219  12,517,087                       15
-       20  97,663,612  10,227,036                       10
-
-      FAMILY EXPENSE of Rp 20,000,000 at age 15
-      Felling then raises Rp 66,003,390, which covers the expense.
-      It costs Rp 20,928,356, against keeping to the schedule.
-      If it can wait, the planned thinning at age 17 raises Rp 31,749,584, with no early felling.
-
-      """
-    expect run_command("plot.json --expense 20000000 --at-age 15") == CommandResult { stdout }
+    expect run_command("plot.json --expense 20000000 --at-age 15")
+      == saved_report("thinned_last_year")
   })
 }
 
@@ -335,70 +212,15 @@ test "a plot that's to be felled today has no table of early fellings" with scen
   set_time_limit(120s)
   thinned = [(5, 40), (6, 30), (12, 230), (24, 10)]
   with_plot(example_with(standing(24, 200, 27.3, thinned)), () => {
-    stdout = """
-      Don't thin. Fell at age 24.
-      Next planting: Thin at ages 10, 13 and 21. Fell at age 30.
-
-      SCHEDULE
-      So far: 310 thinned, 40 lost, 200 standing at age 24
-      Work  Age  Lost  Standing  Cut  Share     Sales Rp   Costs Rp       Net Rp
-      Fell   24     0       200  200    all  184,363,400  2,750,000  181,613,400
-      310 thinned + 40 lost + 200 felled = 550 planted
-
-      EACH TRUNK
-      Age  Diameter cm  Height m     m3       Rp  Logs in m, from the stump up
-       24         27.3      22.2  0.476  921,817  A2 2.0+2.0+2.0, A1 2.0+2.0+1.5+1.5, pole 2.0
-
-      EXPECTED INCOME, Rp
-      Sales to come                              184,363,400
-      Upkeep and cutting to come                   2,750,000
-      Net income to come                         181,613,400
-        discounted at 6% a year                  181,613,400
-      Land value, replanting forever              80,170,719
-      Trees and land today                       261,784,119
-        if left unthinned, and felled at age 24  261,784,119
-
-      """
-    expect run_command("plot.json") == CommandResult { stdout }
+    expect run_command("plot.json") == saved_report("felled_today")
   })
 }
 
 test "trees at the end of the growth data are felled today, and flagged" with scenarios {
   set_time_limit(120s)
   with_plot(example_with(standing(50, 80, 45.0)), () => {
-    stdout = """
-      Don't thin. Fell at age 50.
-      Next planting: Thin at ages 10, 13 and 21. Fell at age 30.
-
-      WARNING: This harvest age is limited by the growth data, which ends at age 50.
-      A later harvest may be better. Add older ages to the growth curve.
-
-      SCHEDULE
-      So far: 0 thinned, 470 lost, 80 standing at age 50
-      Work  Age  Lost  Standing  Cut  Share     Sales Rp   Costs Rp       Net Rp
-      Fell   50     0        80   80    all  534,641,520  1,550,000  533,091,520
-      0 thinned + 470 lost + 80 felled = 550 planted
-
-      EACH TRUNK
-      Age  Diameter cm  Height m     m3         Rp  Logs in m, from the stump up
-       50         45.0      27.0  1.570  6,683,019  A3 2.0+2.0+2.0+2.0+3.0, A2 2.5+2.5, A1 2.0
-
-      EXPECTED INCOME, Rp
-      Sales to come                              534,641,520
-      Upkeep and cutting to come                   1,550,000
-      Net income to come                         533,091,520
-        discounted at 6% a year                  533,091,520
-      Land value, replanting forever              80,170,719
-      Trees and land today                       613,262,239
-        if left unthinned, and felled at age 50  613,262,239
-      The never-thinned harvest age is limited by the growth data, so its value may be understated.
-
-      FAMILY EXPENSE of Rp 1,000,000 at age 50
-      The planned harvest at age 50 comes by then, so keep to the schedule.
-      It raises Rp 533,091,520, which covers the expense.
-
-      """
-    expect run_command("plot.json --expense 1000000 --at-age 50") == CommandResult { stdout }
+    expect run_command("plot.json --expense 1000000 --at-age 50")
+      == saved_report("end_of_growth_data")
   })
 }
 
@@ -413,57 +235,7 @@ test "the next planting has its own notes, and decides whether teak pays" with s
   }
 
   with_plot(short_data, () => {
-    stdout = """
-      Don't thin. Fell at age 15.
-      Next planting: Don't thin. Fell at age 15.
-
-      WARNING: This harvest age is limited by the growth data, which ends at age 15.
-      A later harvest may be better. Add older ages to the growth curve.
-
-      WARNING: The stand reaches 39.4 m2/ha, but the crowding data ends at 15.
-      Its last row was used beyond that, which may overstate growth.
-
-      WARNING: Teak doesn't pay here at a discount rate of 6%.
-      This plan still assumes replanting.
-
-      SCHEDULE
-      So far: 0 thinned, 0 lost, 550 standing at age 2
-      Work  Age  Lost  Standing  Cut  Share     Sales Rp   Costs Rp       Net Rp
-      Fell   15    44       506  506    all  149,495,170  5,810,000  143,685,170
-      0 thinned + 44 lost + 506 felled = 550 planted
-
-      EACH TRUNK
-      Age  Diameter cm  Height m     m3       Rp  Logs in m, from the stump up
-       15         23.3      18.5  0.288  295,445  A1 1.5+1.5+1.5+1.5+2.0+1.5, pole 3.0
-
-      EXPECTED INCOME, Rp
-      Sales to come                              149,495,170
-      Upkeep and cutting to come                  11,010,000
-      Net income to come                         138,485,170
-        discounted at 6% a year                   63,824,141
-      Land value, replanting forever             -11,176,478
-      Trees and land today                        58,584,173
-        if left unthinned, and felled at age 15   58,584,173
-      The never-thinned harvest age is limited by the growth data, so its value may be understated.
-      The never-thinned stand outgrows the crowding data, so its value may be overstated.
-      The next planting's harvest age is limited by the growth data.
-      The next planting outgrows the crowding data.
-
-      FELLING EARLY
-      The cost is how much more it's worth, in that year, to keep to the schedule.
-      Age      Cash Rp     Cost Rp  Cost per Rp 100 of cash
-        6    1,955,241  84,932,251                    4,344
-        7    5,664,115  86,166,038                    1,521
-        8   19,458,020  77,611,354                      399
-        9   34,933,296  67,689,651                      194
-       10   52,616,780  55,892,955                      106
-       11   69,781,417  44,968,314                       64
-       12   86,464,281  34,899,845                       40
-       13  104,630,973  23,744,412                       23
-       14  124,988,970  10,818,349                        9
-
-      """
-    expect run_command("plot.json") == CommandResult { stdout }
+    expect run_command("plot.json") == saved_report("next_planting_notes")
   })
 }
 
