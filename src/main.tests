@@ -58,6 +58,13 @@ test "a missing or invalid plot is refused" with scenarios {
   })
 }
 
+test "a plot with a misspelled cost is refused" with scenarios {
+  with_plot_file(example_json.replace("upkeep_per_year", "upkeep"), () => {
+    result = run_command("plot.json")
+    expect result.exit_code == 2 and result.stdout == "" and result.stderr.contains("invalid plot")
+  })
+}
+
 test "impossible standing trees are refused" with scenarios {
   too_many = json.encode(standing_example()).replace(`"trees":330`, `"trees":361`)
   oldest = json.encode(example_with(standing(50, 80, 45.0)))
@@ -74,6 +81,14 @@ test "an expense needs both an amount and an age" with scenarios {
       "plot.json {each("--expense 5", "--at-age 5", "--expense 0 --at-age 5", "--expense 5 --at-age 0")}"
     )
     expect result.exit_code == 2 and result.stdout == ""
+  })
+}
+
+test "an expense with no age is refused by the missing option's name" with scenarios {
+  with_plot_file(example_json, () => {
+    result = run_command("plot.json --expense 10000000")
+    expect result.exit_code == 2 and result.stdout == ""
+    expect result.stderr.lines()[0].contains("--at-age")
   })
 }
 

@@ -1,7 +1,7 @@
 // The answers to a family expense, and then `--fewest-trees`. main.tests explains the time limits.
 import server/scenarios { CommandResult, run_command }
-import ./main { small_plot, with_plot, with_plot_file }
-import ./plot { Plot }
+import ./main { saved_report, small_plot, with_plot, with_plot_file }
+import ./plot { Plot, ThinningRules }
 import ./samples { example, example_json, example_with, standing, standing_example }
 
 // Returns the lines below the expense's heading.
@@ -55,6 +55,19 @@ test "a family that has to wait isn't told to fell when a thinning would do" wit
   })
 }
 
+test "a family may wait two years for a thinning that's just enough" with scenarios {
+  land = Plot {
+    ..samples.thick_logs_only(),
+    trees_planted: 300,
+    thinning: ThinningRules { ..example().thinning, step_percent: 40, max_count: 1 },
+  }
+
+  with_plot(land, () => {
+    expect run_command("plot.json --expense 25714672 --at-age 15")
+      == saved_report("thinning_worth_waiting_for")
+  })
+}
+
 test "a family that no one felling pays is told that saving the planned cuts would" with scenarios {
   set_time_limit(120s)
   with_plot(standing_example(), () => {
@@ -86,6 +99,23 @@ test "--fewest-trees adds a line to the end of the report, and changes nothing e
     stdout = run_command(command).stdout
       + "Thinning 41 of the 179 trees at age 15 raises Rp 10,135,705, which covers the expense.\n"
     expect run_command("{command} --fewest-trees") == CommandResult { stdout }
+  })
+}
+
+// The last thinning is at age 21, and the harvest raises a rupiah too little.
+test "--fewest-trees adds its line even when nothing raises enough" with scenarios {
+  set_time_limit(120s)
+  with_plot_file(example_json, () => {
+    stdout = saved_report("example").stdout + """
+
+      FAMILY EXPENSE of Rp 238,185,265 at age 22
+      Felling then raises Rp 100,797,120, which is Rp 137,388,145 short.
+      No later felling, up to the planned harvest, raises enough.
+      No thinning at age 22 can cover the expense.
+
+      """
+    expect run_command("plot.json --expense 238185265 --at-age 22 --fewest-trees")
+      == CommandResult { stdout }
   })
 }
 

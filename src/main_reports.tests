@@ -1,12 +1,27 @@
 // Whole reports, from bare land and from standing trees. main.tests explains the time limits.
 import server/scenarios { run_command }
-import ./main { saved_report, small_plot, with_plot }
+import ./main { saved_report, small_plot, with_plot, with_plot_file }
 import ./plot { Costs, Plot, ThinningRules }
 import ./samples { example, example_with, standing, standing_example }
 
 test "prints the schedule, the logs, the income and the cost of felling early" with scenarios {
   with_plot(small_plot(), () => {
     expect run_command("plot.json") == saved_report("small_plot")
+  })
+}
+
+// The example up to age 15, with no stump, no costs, and no thinning rule but the share.
+const fields_left_out: [u8] = embed "reports/fields_left_out.json"
+
+test "a plot file needs only the fields that have no default" with scenarios {
+  with_plot_file(fields_left_out, () => {
+    expect run_command("plot.json") == saved_report("fields_left_out")
+  })
+}
+
+test "a plot whose logs are all too thin to sell still gets a whole report" with scenarios {
+  with_plot(Plot { ..samples.thick_logs_only(), growth: example().growth[..3] }, () => {
+    expect run_command("plot.json") == saved_report("no_log_sells")
   })
 }
 

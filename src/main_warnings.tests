@@ -1,9 +1,9 @@
 // The warnings, in the order of the report, and then the notes under the income. main.tests
 // explains the time limits.
-import server/scenarios { run_command }
-import ./main { cylinder_at, small_plot, with_plot }
-import ./plot { Plot }
-import ./samples { crowding, example, standing, standing_example }
+import server/scenarios { CommandResult, run_command }
+import ./main { cylinder_at, saved_report, small_plot, with_plot, with_plot_file }
+import ./plot { Plot, ThinningRules }
+import ./samples { crowding, example, example_json, example_with, standing, standing_example }
 
 test "a harvest at the end of the growth data is flagged" with scenarios {
   with_plot(Plot { ..small_plot(), growth: [cylinder_at(0), cylinder_at(8)] }, () => {
@@ -42,6 +42,23 @@ test "a search that had to drop schedules says so" with scenarios {
       "WARNING: There were too many schedules to compare them all for harvests after age 4."
     )
     expect not run_command("plot.json --search-width 58").stdout.contains("WARNING")
+  })
+}
+
+test "a search that's narrowed after the best harvest changes nothing but the warning"
+    with scenarios {
+  set_time_limit(120s)
+  with_plot_file(example_json, () => {
+    stdout = saved_report("example").stdout.replace(
+      "SCHEDULE",
+      """
+        WARNING: There were too many schedules to compare them all for harvests after age 31.
+        A better one may exist. To compare all, tighten the thinning rules or raise --search-width.
+
+        SCHEDULE
+        """,
+    )
+    expect run_command("plot.json --search-width 118253") == CommandResult { stdout }
   })
 }
 
@@ -97,6 +114,19 @@ test "growth data that starts after a planned cut is warned of" with scenarios {
 
       SCHEDULE
       """)
+  })
+}
+
+test "a girth and two curves that start late get a warning each" with scenarios {
+  land = Plot {
+    ..example_with(standing(12, 400, 50.3)),
+    growth: example().growth[4..6],
+    crowding: example().crowding[1..],
+    thinning: ThinningRules { ..example().thinning, step_percent: 20, max_count: 2 },
+  }
+
+  with_plot(land, () => {
+    expect run_command("plot.json") == saved_report("three_warnings")
   })
 }
 

@@ -10,6 +10,9 @@ pub fn example() -> Plot {
   plot.read(example_json) catch e { panic("the example is invalid: {e}") }
 }
 
+// The example, where buyers only take its two thickest classes of log.
+pub fn thick_logs_only() -> Plot { Plot { ..example(), prices: example().prices[2..] } }
+
 pub fn example_with(trees: Standing) -> Plot { Plot { ..example(), standing: trees } }
 
 // README.md's standing plot. A test can pass another diameter, as an adviser might by mistake.
