@@ -22,9 +22,13 @@ pub type Answer =
   | harvest_covers(cash: Int)       // The planned harvest comes by then, and raises enough.
   | harvest_falls_short(cash: Int)  // It comes by then, but raises too little.
   | covered(Source)
-  | falls_short(cash: Int, first_enough: Source?)
-  // But there's still a thinning, whose cash could be saved.
-  | no_one_cut_enough(cash: Int, Savings)
+  | falls_short(cash: Int, Fallback)  // Felling at the expense's age raises only this much.
+
+// What's left to a family for which felling falls short.
+pub type Fallback =
+  | later(Source)    // This is the first later age that raises enough.
+  | saving(Savings)  // No age raises enough, but the cash of several planned cuts could be saved.
+  | nothing          // No age raises enough, and only the harvest is still planned.
 
 // The net cash of every planned cut from the one at `first_age` through the harvest.
 pub data Savings { first_age: Age, cash: Int }
@@ -39,9 +43,8 @@ spec fn Source.age(self) -> Age {
 // What the answer suggests, now or later.
 spec fn Answer.source(self) -> Source? {
   match self {
-    :harvest_covers(_) | :harvest_falls_short(_) | :no_one_cut_enough(_, _) => none
-    :covered(source) => source
-    :falls_short(_, later) => later
+    :covered(source) | :falls_short(_, :later(source)) => source
+    :harvest_covers(_) | :harvest_falls_short(_) | :falls_short(_, :saving(_) | :nothing) => none
   }
 }
 
@@ -115,34 +118,34 @@ pub fn answer(plot: Plot, best: Schedule, land_value: F64, expense: Expense) -> 
   }
 
   claim if result is :covered(source) { source.age() == expense.age }
-  claim if result is :falls_short(cash, _) | :no_one_cut_enough(cash, _) {
+  claim if result is :falls_short(cash, _) {
     cash < expense.rupiah and cash == early.harvest_at(plot, best, land_value, expense.age).cash
   }
 
   // A family that falls short is given the first later age that raises enough, if there is one.
-  claim if result is :falls_short(_, some(first)) {
+  claim if result is :falls_short(_, :later(first)) {
     expense.age < first.age() <= best.harvest.age and every age in expense.age..first.age() {
       nothing_would_do(plot, best, land_value, expense.rupiah, age)
     }
   }
 
-  claim if result is :falls_short(_, none) | :no_one_cut_enough(_, _) {
+  claim if result is :falls_short(_, :saving(_) | :nothing) {
     every age in expense.age..=best.harvest.age {
       nothing_would_do(plot, best, land_value, expense.rupiah, age)
     }
   }
 
   // A family is only told that nothing will do if no thinning is left that it could skip or save.
-  claim if result is :falls_short(_, none) {
+  claim if result is :falls_short(_, :nothing) {
     every cut in best.thinnings { cut.age < expense.age }
   }
 
   // Otherwise it's told of all the cash that's planned from the expense on, and of no other.
-  claim if result is :no_one_cut_enough(_, saved) {
+  claim if result is :falls_short(_, :saving(saved)) {
     saved.cash == best.cuts().sum(cut => if cut.age >= expense.age { cut.net() } else { 0 })
   }
 
-  claim if result is :no_one_cut_enough(_, saved) {
+  claim if result is :falls_short(_, :saving(saved)) {
     saved.first_age >= expense.age
       and (any cut in best.thinnings { cut.age == saved.first_age })
       and every cut in best.thinnings { cut.age < expense.age or cut.age >= saved.first_age }
@@ -164,12 +167,12 @@ pub fn answer(plot: Plot, best: Schedule, land_value: F64, expense: Expense) -> 
     }
 
     if source_at(plot, best, land_value, expense, age) is some(later) {
-      return :falls_short(cash, later)
+      return :falls_short(cash, :later(later))
     }
   }
 
-  saved = savings_from(best, expense.age) else return :falls_short(cash, none)
-  :no_one_cut_enough(cash, saved)
+  saved = savings_from(best, expense.age) else return :falls_short(cash, :nothing)
+  :falls_short(cash, :saving(saved))
 }
 
 // Returns none if only the harvest is left.

@@ -23,15 +23,15 @@ test "the plot isn't felled for an expense that the year's thinning covers" {
 test "an expense that felling can't cover gets the first age that would" {
   expect ask(2 * thinning_cash, 5) is :covered(:felling(_, _))
   expect ask(2 * thinning_cash + 1, 5)
-    is :falls_short(3_927_000, some(:felling(EarlyHarvest { age: 7, .. }, _)))
-  expect ask(harvest_cash, 5) is :falls_short(_, some(:felling(EarlyHarvest { age: 10, .. }, _)))
-  expect ask(harvest_cash + 1, 5) is :no_one_cut_enough(3_927_000, _)
+    is :falls_short(3_927_000, :later(:felling(EarlyHarvest { age: 7, .. }, _)))
+  expect ask(harvest_cash, 5) is :falls_short(_, :later(:felling(EarlyHarvest { age: 10, .. }, _)))
+  expect ask(harvest_cash + 1, 5) is :falls_short(3_927_000, :saving(_))
 }
 
 test "cash can be saved from a thinning in the expense's year or later, and not from an earlier one" {
   saved = Savings { first_age: 5, cash: thinning_cash + harvest_cash }
-  expect ask(harvest_cash + 1, each(4, 5)) is :no_one_cut_enough(_, told) and told == saved
-  expect ask(harvest_cash + 1, 6) is :falls_short(_, none)
+  expect ask(harvest_cash + 1, each(4, 5)) is :falls_short(_, :saving(told)) and told == saved
+  expect ask(harvest_cash + 1, 6) is :falls_short(_, :nothing)
 }
 
 test "an expense at or after the planned harvest needs no early felling" {
@@ -51,7 +51,7 @@ test "each of several thinnings meets an expense in its own year, and in no othe
 test "an early felling comes with the first later cut that's enough by itself" {
   expect ask(1, 4) is :covered(:felling(_, some(:until_thinning(5, _))))
   expect ask(thinning_cash, 4) is :covered(:felling(_, some(:until_thinning(5, _))))
-  expect ask(thinning_cash, 1) is :falls_short(_, some(:felling(_, some(:until_thinning(5, _)))))
+  expect ask(thinning_cash, 1) is :falls_short(_, :later(:felling(_, some(:until_thinning(5, _)))))
   expect ask(thinning_cash + 1, each(4, 5)) is :covered(:felling(_, some(:until_harvest(_))))
 }
 

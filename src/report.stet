@@ -2,7 +2,7 @@
 import unicode
 import ./advice { Advice, Warning }
 import ./early
-import ./expense { Expense, Wait }
+import ./expense { Answer, Expense, Fallback, Wait }
 import ./money
 import ./plot { Age, Plot, SoFar, Tenths }
 import ./schedule { Cut, Schedule }
@@ -260,12 +260,13 @@ fn early_table(plot: Plot, best: Schedule, land_value: F64) -> Text {
 }
 
 fn expense_text(plot: Plot, best: Schedule, land_value: F64, due: Expense) -> Text {
-  answer = expense.answer(plot, best, land_value, due)
-  var lines: List<Text> = match answer {
-    :harvest_covers(cash) => [
-      "The planned harvest at age {best.harvest.age} comes by then, so keep to the schedule.",
-      "It {raises(cash, due)}.",
-    ]
+  lines = answer_lines(best, due, expense.answer(plot, best, land_value, due))
+  "FAMILY EXPENSE of Rp {due.rupiah.with_commas()} at age {due.age}\n{lines.join("\n")}\n"
+}
+
+fn answer_lines(best: Schedule, due: Expense, answer: Answer) -> List<Text> {
+  match answer {
+    :harvest_covers(cash) => harvest_covers_lines(best, due, cash)
     :harvest_falls_short(cash) => [
       "The planned harvest at age {best.harvest.age} {raises(cash, due)}.",
       "No later harvest was tried for this expense.",
@@ -274,48 +275,53 @@ fn expense_text(plot: Plot, best: Schedule, land_value: F64, due: Expense) -> Te
       "That year's thinning {raises(cash, due)}.",
       "Keep to the schedule.",
     ]
-    :covered(:felling(harvest, _)) => [
-      "Felling then {raises(harvest.cash, due)}.",
-      "It costs Rp {rounded(harvest.cost)}, against keeping to the schedule.",
-    ]
-    :falls_short(cash, some(:thinning(age, later_cash))) => [
-      "Felling then {raises(cash, due)}.",
-      "The planned thinning at age {age} {raises(later_cash, due)}.",
-    ]
-    :falls_short(cash, some(:felling(later, _))) => [
-      "Felling then {raises(cash, due)}.",
-      "After age {due.age}, felling first raises enough at age {later.age}, at a cost of Rp {rounded(later.cost)}.",
-    ]
-    :falls_short(cash, none) => [
-      "Felling then {raises(cash, due)}.",
-      "No later felling, up to the planned harvest, raises enough.",
-    ]
-    :no_one_cut_enough(cash, saved) => [
-      "Felling then {raises(cash, due)}.",
-      "If the planned thinnings are made, no later felling up to the planned harvest raises enough.",
-      "Saving the cash of every planned cut from age {saved.first_age} to {best.harvest.age} {raises(saved.cash, due)}.",
-    ]
+    :covered(:felling(harvest, wait)) => {
+      cost = "It costs Rp {rounded(harvest.cost)}, against keeping to the schedule."
+      [felling_then(harvest.cash, due), cost] + wait_lines(best, wait)
+    }
+    :falls_short(cash, fallback) => [felling_then(cash, due)] + fallback_lines(best, due, fallback)
   }
+}
 
-  if answer is :harvest_covers(_) and due.age > best.harvest.age {
+fn harvest_covers_lines(best: Schedule, due: Expense, cash: Int) -> List<Text> {
+  var lines: List<Text> = [
+    "The planned harvest at age {best.harvest.age} comes by then, so keep to the schedule.",
+    "It {raises(cash, due)}.",
+  ]
+  if due.age > best.harvest.age {
     lines.push("That cash has to be saved until the expense is due.")
   }
 
-  if answer is :covered(:felling(_, some(wait))) | :falls_short(_, some(:felling(_, some(wait)))) {
-    lines.push(wait_text(best, wait))
-  }
-
-  "FAMILY EXPENSE of Rp {due.rupiah.with_commas()} at age {due.age}\n{lines.join("\n")}\n"
+  lines
 }
 
-fn wait_text(best: Schedule, wait: Wait) -> Text {
+fn felling_then(cash: Int, due: Expense) -> Text { "Felling then {raises(cash, due)}." }
+
+fn fallback_lines(best: Schedule, due: Expense, fallback: Fallback) -> List<Text> {
+  match fallback {
+    :later(:thinning(age, cash)) => ["The planned thinning at age {age} {raises(cash, due)}."]
+    :later(:felling(harvest, wait)) => {
+      first_enough = "After age {due.age}, felling first raises enough at age {harvest.age}"
+      ["{first_enough}, at a cost of Rp {rounded(harvest.cost)}."] + wait_lines(best, wait)
+    }
+    :saving(saved) => [
+      "If the planned thinnings are made, no later felling up to the planned harvest raises enough.",
+      "Saving the cash of every planned cut from age {saved.first_age} to {best.harvest.age} {raises(saved.cash, due)}.",
+    ]
+    :nothing => ["No later felling, up to the planned harvest, raises enough."]
+  }
+}
+
+fn wait_lines(best: Schedule, wait: Wait?) -> List<Text> {
   (work, cut_age, rupiah) = match wait {
-    :until_thinning(age, cash) => ("thinning", age, cash)
-    :until_harvest(cash) => ("harvest", best.harvest.age, cash)
-    :in_vain => return "No later planned thinning or harvest raises enough."
+    some(:until_thinning(age, cash)) => ("thinning", age, cash)
+    some(:until_harvest(cash)) => ("harvest", best.harvest.age, cash)
+    some(:in_vain) => return ["No later planned thinning or harvest raises enough."]
+    none => return []
   }
 
-  "If it can wait, the planned {work} at age {cut_age} raises Rp {rupiah.with_commas()}, with no early felling."
+  planned = "the planned {work} at age {cut_age} raises Rp {rupiah.with_commas()}"
+  ["If it can wait, {planned}, with no early felling."]
 }
 
 // Follows the answer to the expense, which ends the report. It's empty if no such thinning is

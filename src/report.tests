@@ -33,7 +33,7 @@ test "all the warnings can be printed at once, above the schedule" {
 }
 
 // Returns the lines below the expense's heading.
-fn answer_lines(plot: Plot, best: Schedule, rupiah: Int, age: Int) -> List<Text> {
+fn printed_answer(plot: Plot, best: Schedule, rupiah: Int, age: Int) -> List<Text> {
   expense_text(plot, best, best.land_value(plot), Expense { rupiah, age })
     .lines()[1..]
     .map(line => "{line}")
@@ -56,7 +56,7 @@ fn short_example_plan() -> (Plot, Schedule) {
 
 fn example_answer(rupiah: Int, due_age: Int) -> List<Text> {
   (plot, best) = example_plan()
-  answer_lines(plot, best, rupiah, due_age)
+  printed_answer(plot, best, rupiah, due_age)
 }
 
 test "a family that could fell now is told of the first thinning that would pay" {
@@ -88,12 +88,12 @@ test "a family that could fell later is told of the harvest, if no one thinning 
 test "a family is told when no later planned cut would pay" {
   (plot, best) = short_example_plan()
   in_vain = "No later planned thinning or harvest raises enough."
-  expect answer_lines(plot, best, 125_000_000, 19) == [
+  expect printed_answer(plot, best, 125_000_000, 19) == [
     "Felling then raises Rp 129,207,600, which covers the expense.",
     "It costs Rp 8,213,639, against keeping to the schedule.",
     in_vain,
   ]
-  expect answer_lines(plot, best, 125_000_000, 18)[2] == in_vain
+  expect printed_answer(plot, best, 125_000_000, 18)[2] == in_vain
 }
 
 test "there's nothing to wait for if the felling that's named is the planned harvest" {
@@ -119,7 +119,7 @@ test "a planned cut that loses money counts against the saved cash" {
   )
   plot = Plot { ..plain(), costs: Costs { per_cut } }
   best = schedule.follow(plot, [Choice { age: 5, steps: 5 }], 10)
-  expect answer_lines(plot, best, 14_000_000, 5)[2]
+  expect printed_answer(plot, best, 14_000_000, 5)[2]
     == "Saving the cash of every planned cut from age 5 to 10 {words}."
 }
 
@@ -134,10 +134,11 @@ test "a family isn't told to keep to a harvest that leaves it short" {
 // At age 5 the plain plot sells for Rp 3,927,000.
 test "a harvest that breaks even or loses money raises no cash" {
   plot = Plot { ..plain(), costs: Costs { per_cut: each(3_927_000, 5_000_000) } }
-  expect answer_lines(plot, schedule.follow(plot, [], 5), each(1, Int.max_value()), each(5, 6)) == [
-    "The planned harvest at age 5 raises no cash.",
-    "No later harvest was tried for this expense.",
-  ]
+  expect printed_answer(plot, schedule.follow(plot, [], 5), each(1, Int.max_value()), each(5, 6))
+    == [
+      "The planned harvest at age 5 raises no cash.",
+      "No later harvest was tried for this expense.",
+    ]
 }
 
 test "the harvest's cash has to be saved only for an expense in a later year" {
