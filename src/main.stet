@@ -40,11 +40,7 @@ fn main() -> u8 {
   }
 
   advised = advice.advise(land, options.search_width)
-  var text = report.full(land, advised, options.family_expense())
-  if options.fewest_trees and options.family_expense() is some(due) {
-    text += report.fewest_trees_line(land, advised.best, due)
-  }
-
+  text = report.full(land, advised, options.family_expense(), options.fewest_trees)
   io.with_stdout(add => add(text)) catch e { return complain(3, "the output is incomplete: {e}") }
 
   0

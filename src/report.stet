@@ -8,7 +8,8 @@ import ./plot { Age, Plot, SoFar, Tenths }
 import ./schedule { Cut, Schedule }
 import ./stand { Stand }
 
-pub fn full(plot: Plot, advice: Advice, family_expense: Expense?) -> Text {
+// `fewest_trees` adds to the answer to an expense, so it does nothing without one.
+pub fn full(plot: Plot, advice: Advice, family_expense: Expense?, fewest_trees: Bool) -> Text {
   land_value = advice.next_planting.land_value(plot)
   var top = headline(advice.best)
   if plot.standing is not none { top += "Next planting: {headline(advice.next_planting)}" }
@@ -23,7 +24,7 @@ pub fn full(plot: Plot, advice: Advice, family_expense: Expense?) -> Text {
   }
 
   if family_expense is some(due) {
-    sections.push(expense_text(plot, advice.best, land_value, due))
+    sections.push(expense_text(plot, advice.best, land_value, due, fewest_trees))
   }
 
   sections.join("\n")
@@ -259,8 +260,15 @@ fn early_table(plot: Plot, best: Schedule, land_value: F64) -> Text {
     """
 }
 
-fn expense_text(plot: Plot, best: Schedule, land_value: F64, due: Expense) -> Text {
-  lines = answer_lines(best, due, expense.answer(plot, best, land_value, due))
+fn expense_text(
+  plot: Plot,
+  best: Schedule,
+  land_value: F64,
+  due: Expense,
+  fewest_trees: Bool,
+) -> Text {
+  var lines = answer_lines(best, due, expense.answer(plot, best, land_value, due))
+  if fewest_trees and fewest_trees_line(plot, best, due) is some(line) { lines.push(line) }
   "FAMILY EXPENSE of Rp {due.rupiah.with_commas()} at age {due.age}\n{lines.join("\n")}\n"
 }
 
@@ -324,16 +332,14 @@ fn wait_lines(best: Schedule, wait: Wait?) -> List<Text> {
   ["If it can wait, {planned}, with no early felling."]
 }
 
-// Follows the answer to the expense, which ends the report. It's empty if no such thinning is
-// needed.
-pub fn fewest_trees_line(plot: Plot, best: Schedule, due: Expense) -> Text {
+fn fewest_trees_line(plot: Plot, best: Schedule, due: Expense) -> Text? {
   match expense.smallest_thinning(plot, best, due) {
-    :not_needed => ""
+    :not_needed => none
     :enough(cut) => {
       trees = "{cut.trees.with_commas()} of the {cut.standing.with_commas()} trees"
-      "Thinning {trees} at age {cut.age} {raises(cut.net(), due)}.\n"
+      "Thinning {trees} at age {cut.age} {raises(cut.net(), due)}."
     }
-    :none_enough => "No thinning at age {due.age} can cover the expense.\n"
+    :none_enough => "No thinning at age {due.age} can cover the expense."
   }
 }
 

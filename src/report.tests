@@ -28,13 +28,14 @@ test "all the warnings can be printed at once, above the schedule" {
     :crowding_data_starts_late,
     :growth_data_starts_late(4),
   ]
-  printed = full(plain(), Advice { best, next_planting: best, unthinned: best, warnings }, none)
+  advised = Advice { best, next_planting: best, unthinned: best, warnings }
+  printed = full(plain(), advised, none, fewest_trees: false)
   expect printed.cut_text("SCHEDULE").0.count("WARNING: ") == 7
 }
 
 // Returns the lines below the expense's heading.
 fn printed_answer(plot: Plot, best: Schedule, rupiah: Int, age: Int) -> List<Text> {
-  expense_text(plot, best, best.land_value(plot), Expense { rupiah, age })
+  expense_text(plot, best, best.land_value(plot), Expense { rupiah, age }, fewest_trees: false)
     .lines()[1..]
     .map(line => "{line}")
 }
@@ -151,30 +152,30 @@ test "the harvest's cash has to be saved only for an expense in a later year" {
     == covers + ["That cash has to be saved until the expense is due."]
 }
 
-fn added_line(plan: (Plot, Schedule), rupiah: Int, age: Int) -> Text {
+fn added_line(plan: (Plot, Schedule), rupiah: Int, age: Int) -> Text? {
   fewest_trees_line(plan.0, plan.1, Expense { rupiah, age })
 }
 
 test "a family is told of a larger thinning than the planned one, if it needs it" {
   expect added_line(short_example_plan(), 16_000_000, 13)
-    == "Thinning 97 of the 301 trees at age 13 raises Rp 16,167,673, which covers the expense.\n"
-  expect added_line(example_plan(), 10_000_000, each(13, 30)) == ""
+    == "Thinning 97 of the 301 trees at age 13 raises Rp 16,167,673, which covers the expense."
+  expect added_line(example_plan(), 10_000_000, each(13, 30)) is none
 }
 
 test "a family is told when the trees are too thin, or too many would have to go" {
-  expect added_line(example_plan(), 1_000_000, 4) == "No thinning at age 4 can cover the expense.\n"
+  expect added_line(example_plan(), 1_000_000, 4) == "No thinning at age 4 can cover the expense."
 
   // The example allows 40%, and each tree brings Rp 265,505 after its cutting.
   expect added_line(example_plan(), 18_100_855, 15)
-    == "Thinning 71 of the 179 trees at age 15 raises Rp 18,100,855, which covers the expense.\n"
+    == "Thinning 71 of the 179 trees at age 15 raises Rp 18,100,855, which covers the expense."
   expect added_line(example_plan(), 18_100_856, 15)
-    == "No thinning at age 15 can cover the expense.\n"
+    == "No thinning at age 15 can cover the expense."
 }
 
 test "the counts in a thinning for an expense have commas" {
   plot = Plot { ..plain(), trees_planted: 3_000 }
   expect added_line((plot, schedule.follow(plot, [], 10)), 39_270_000, 5)
-    == "Thinning 1,000 of the 3,000 trees at age 5 raises Rp 39,270,000, which covers the expense.\n"
+    == "Thinning 1,000 of the 3,000 trees at age 5 raises Rp 39,270,000, which covers the expense."
 }
 
 test rounded {
