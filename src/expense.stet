@@ -186,13 +186,16 @@ fn savings_from(best: Schedule, age: Int) -> Savings? {
 fn source_at(plot: Plot, best: Schedule, land_value: F64, expense: Expense, age: Age) -> Source? {
   claim (result is none) == nothing_would_do(plot, best, land_value, expense.rupiah, age)
 
-  for cut in best.thinnings {
-    if cut.age == age and cut.net() >= expense.rupiah { return :thinning(age, cut.net()) }
-  }
+  if covering_thinning(best, expense.rupiah, age) is some(cut) { return :thinning(age, cut.net()) }
 
   felled = early.harvest_at(plot, best, land_value, age)
   if felled.cash < expense.rupiah { return none }
   :felling(felled, if age < best.harvest.age { shortest_wait(best, expense) } else { none })
+}
+
+// Returns the thinning that's planned at this age, if it raises enough.
+fn covering_thinning(best: Schedule, rupiah: Amount, age: Int) -> read Cut? {
+  best.thinnings.first_where(cut => cut.age == age and cut.net() >= rupiah)
 }
 
 fn shortest_wait(best: Schedule, expense: Expense) -> Wait {
@@ -263,9 +266,7 @@ pub fn smallest_thinning(plot: Plot, best: Schedule, expense: Expense) -> Smalle
   }
 
   if expense.age >= best.harvest.age { return :not_needed }
-  if best.thinnings.any(cut => cut.age == expense.age and cut.net() >= expense.rupiah) {
-    return :not_needed
-  }
+  if covering_thinning(best, expense.rupiah, expense.age) is not none { return :not_needed }
 
   felling = best.felled_at(plot, expense.age).harvest
   net_per_tree = felling.timber.rupiah - plot.costs.per_tree_cut
