@@ -16,20 +16,43 @@ pub type Warning =
 
 pub data Advice {
   best: Schedule,
-  next_planting: Schedule,  // the best from bare land, which gives the land value
-  unthinned: Schedule,      // the best that has no more thinnings, to compare with
+  replanting: Replanting,
+  unthinned: Schedule,  // the best that has no more thinnings, to compare with
   warnings: List<Warning>,
+}
+
+// The best schedule from bare land, which gives the land value.
+pub fn Advice.next_planting(self) -> read Schedule { @replanting.after(@best) }
+
+// What the land is planted with, forever, after the first harvest.
+pub type Replanting =
+  | same_schedule  // The land is bare today, so each schedule is followed by itself.
+  | best_from_bare_land(Schedule, exact_through: Age?)  // This follows any plan for standing trees.
+
+fn Replanting.after(self, planned: Schedule) -> read Schedule {
+  match self {
+    :same_schedule => planned
+    :best_from_bare_land(next_planting, _) => next_planting
+  }
+}
+
+// Returns none unless the replanting took a search of its own, which dropped schedules.
+fn Replanting.exact_through(self) -> Age? {
+  match self {
+    :same_schedule => none
+    :best_from_bare_land(_, age) => age
+  }
 }
 
 // Whether a cut is planned at this age and none before it, counting the next planting's.
 spec fn Advice.is_youngest_cut(self, age: Age) -> Bool {
-  cuts = @best.cuts() + @next_planting.cuts()
+  cuts = @best.cuts() + @next_planting().cuts()
   (any cut in cuts { cut.age == age }) and every cut in cuts { age <= cut.age }
 }
 
-spec fn has_no_early_gain(plot: Plot, planned: Schedule, next: Schedule) -> Bool {
+spec fn has_no_early_gain(plot: Plot, planned: Schedule, next_planting: Schedule) -> Bool {
   every age in plot.first_harvest_age()..planned.harvest.age {
-    not (early.harvest_at(plot, planned, next.land_value(plot), age).cost < 0.0)
+    not (early.harvest_at(plot, planned, next_planting.land_value(plot), age).cost < 0.0)
   }
 }
 
@@ -62,7 +85,7 @@ pub fn advise(plot: Plot, width: Width = search.default_width) -> Advice {
   // The other warnings are also given just when they apply.
   claim result.warnings.has(:beyond_crowding_data)
     == every row in plot.crowding { row.basal_area_m2_per_ha < result.best.peak_basal_area }
-  claim result.warnings.has(:does_not_pay) == (result.next_planting.land_value(plot) <= 0.0)
+  claim result.warnings.has(:does_not_pay) == (result.next_planting().land_value(plot) <= 0.0)
   claim (any warning in result.warnings { warning is :search_narrowed(_) })
     == ((any proposal in search.propose(plot, width) { not proposal.is_exact })
       or (plot.standing is not none
@@ -81,56 +104,55 @@ pub fn advise(plot: Plot, width: Width = search.default_width) -> Advice {
   }
 
   // A family never does better by felling ahead of a harvest that's called the best.
-  claim has_no_early_gain(plot, result.best, result.next_planting)
+  claim has_no_early_gain(plot, result.best, result.next_planting())
   claim has_no_early_gain(
     plot,
     result.unthinned,
-    if plot.standing is none { result.unthinned } else { result.next_planting },
+    if plot.standing is none { result.unthinned } else { result.next_planting() },
   )
 
   // The next planting is chosen as if the land were bare today.
-  claim if plot.standing is none { identical(result.next_planting, result.best) }
+  claim if plot.standing is none { identical(result.next_planting(), result.best) }
   claim if plot.standing is not none {
     identical(
-      result.next_planting,
-      best_of(plot.cleared(), search.propose(plot.cleared(), width), none),
+      result.next_planting(),
+      best_of(plot.cleared(), search.propose(plot.cleared(), width), :same_schedule),
     )
   }
 
+  replanting = replanting_for(plot, width)
   proposals = search.propose(plot, width)
-  var next: Schedule? = none, next_exact_through: Age? = none
-  if plot.standing is not none {
-    from_bare_land = search.propose(plot.cleared(), width)
-    next = best_of(plot.cleared(), from_bare_land, none)
-    next_exact_through = exact_through(from_bare_land)
-  }
-
-  best = best_of(plot, proposals, next)
-  next_planting = next else best
-  narrowed_after = lower_of(exact_through(proposals), next_exact_through)
+  best = best_of(plot, proposals, replanting)
+  exact_through = lower_of(search.exact_through(proposals), replanting.exact_through())
   Advice {
-    unthinned: best_unthinned(plot, next),
-    warnings: warnings_for(plot, best, next_planting, narrowed_after),
+    unthinned: best_unthinned(plot, replanting),
+    warnings: warnings_for(plot, best, replanting.after(best), exact_through),
     best,
-    next_planting,
+    replanting,
   }
 }
 
-// Here and below, `next` is the planting that follows standing trees. It's none on bare land, where
-// each schedule is followed by itself.
-fn worth(plot: Plot, planned: Schedule, next: Schedule?) -> F64 {
-  if next is some(planting) {
-    planned.worth_today(plot, planting)
-  } else {
-    planned.land_value(plot)
+// Standing trees take a second search, for the land that they'll leave bare.
+fn replanting_for(plot: Plot, width: Width) -> Replanting {
+  if plot.standing is none { return :same_schedule }
+
+  proposals = search.propose(plot.cleared(), width)
+  best = best_of(plot.cleared(), proposals, :same_schedule)
+  :best_from_bare_land(best, search.exact_through(proposals))
+}
+
+fn worth(plot: Plot, planned: Schedule, replanting: Replanting) -> F64 {
+  match replanting {
+    :same_schedule => planned.land_value(plot)
+    :best_from_bare_land(next_planting, _) => planned.worth_today(plot, next_planting)
   }
 }
 
-fn cost_of_felling(plot: Plot, planned: Schedule, next: Schedule?, age: Age) -> F64 {
-  early.harvest_at(plot, planned, (next else planned).land_value(plot), age).cost
+fn cost_of_felling(plot: Plot, planned: Schedule, replanting: Replanting, age: Age) -> F64 {
+  early.harvest_at(plot, planned, replanting.after(planned).land_value(plot), age).cost
 }
 
-fn best_of(plot: Plot, proposals: [Proposal], next: Schedule?) -> Schedule {
+fn best_of(plot: Plot, proposals: [Proposal], replanting: Replanting) -> Schedule {
   claim plot.first_harvest_age() <= result.harvest.age <= plot.last_age()
   claim result.so_far == plot.so_far()
   claim every cut in result.thinnings { cut.age >= plot.today() }
@@ -139,13 +161,13 @@ fn best_of(plot: Plot, proposals: [Proposal], next: Schedule?) -> Schedule {
     result.keeps_to_rules(plot)
   }
 
-  claim has_no_early_gain(plot, result, next else result)
+  claim has_no_early_gain(plot, result, replanting.after(result))
 
   proposal = proposals.max_by(proposal => {
-    worth(plot, schedule.follow(plot, proposal.choices, proposal.harvest_age), next)
+    worth(plot, schedule.follow(plot, proposal.choices, proposal.harvest_age), replanting)
   }) else panic("the growth data has at least one year")
 
-  without_early_gain(plot, proposal.choices, proposal.harvest_age, next)
+  without_early_gain(plot, proposal.choices, proposal.harvest_age, replanting)
 }
 
 // Under a steep discount, the land values of late harvests differ only by rounding, which can favor
@@ -154,7 +176,7 @@ fn without_early_gain(
   plot: Plot,
   choices: [Choice],
   harvest_age: Age,
-  next: Schedule?,
+  replanting: Replanting,
 ) -> Schedule {
   claim result.planted == plot.trees_planted and result.max_percent == plot.thinning.max_percent
   claim plot.first_harvest_age() <= result.harvest.age <= plot.last_age()
@@ -162,34 +184,26 @@ fn without_early_gain(
   claim every cut in result.thinnings { cut.age >= plot.today() }
   claim result.thinnings.size <= choices.size
   claim if schedule.are_allowed(choices, plot) { result.keeps_to_rules(plot) }
-  claim has_no_early_gain(plot, result, next else result)
+  claim has_no_early_gain(plot, result, replanting.after(result))
 
   var best = schedule.follow(plot, choices, harvest_age)
   for age in reverse plot.first_harvest_age()..best.harvest.age {
     invariant every later in age..best.harvest.age {
-      not (cost_of_felling(plot, best, next, later) < 0.0)
+      not (cost_of_felling(plot, best, replanting, later) < 0.0)
     }
 
-    if cost_of_felling(plot, best, next, age) < 0.0 { best = best.felled_at(plot, age) }
+    if cost_of_felling(plot, best, replanting, age) < 0.0 { best = best.felled_at(plot, age) }
   }
 
   best
 }
 
-fn best_unthinned(plot: Plot, next: Schedule?) -> Schedule {
+fn best_unthinned(plot: Plot, replanting: Replanting) -> Schedule {
   first = plot.first_harvest_age()
   schedules = List.filled_by(plot.last_age() - first + 1, i => schedule.follow(plot, [], first + i))
-  richest = schedules.max_by(each_age => worth(plot, each_age, next))
+  richest = schedules.max_by(each_age => worth(plot, each_age, replanting))
     else panic("the growth data has at least one year")
-  without_early_gain(plot, [], richest.harvest.age, next)
-}
-
-// Returns none if no schedule was dropped.
-fn exact_through(proposals: [Proposal]) -> Age? {
-  claim (result is not none) == any proposal in proposals { not proposal.is_exact }
-
-  first = try proposals.first_where(proposal => not proposal.is_exact)
-  first.harvest_age - 1
+  without_early_gain(plot, [], richest.harvest.age, replanting)
 }
 
 fn lower_of(age: Age?, other: Age?) -> Age? {
@@ -200,12 +214,12 @@ fn warnings_for(
   plot: Plot,
   best: Schedule,
   next_planting: Schedule,
-  narrowed_after: Age?,
+  exact_through: Age?,
 ) -> List<Warning> {
   claim result.has(:limited_by_growth_data) == best.is_limited_by_growth_data(plot)
   claim result.has(:beyond_crowding_data) == best.outgrows_crowding_data(plot)
   claim result.has(:does_not_pay) == (next_planting.land_value(plot) <= 0.0)
-  claim (any warning in result { warning is :search_narrowed(_) }) == (narrowed_after is not none)
+  claim (any warning in result { warning is :search_narrowed(_) }) == (exact_through is not none)
   claim result.has(:diameter_too_large) == stand.is_measured_too_large(plot)
   claim result.has(:crowding_data_starts_late) == plot.crowding_starts_slowed()
   claim every age: Age {
@@ -218,7 +232,7 @@ fn warnings_for(
   if best.is_limited_by_growth_data(plot) { warnings.push(:limited_by_growth_data) }
   if best.outgrows_crowding_data(plot) { warnings.push(:beyond_crowding_data) }
   if next_planting.land_value(plot) <= 0.0 { warnings.push(:does_not_pay) }
-  if narrowed_after is some(age) { warnings.push(:search_narrowed(age)) }
+  if exact_through is some(age) { warnings.push(:search_narrowed(age)) }
   if stand.is_measured_too_large(plot) { warnings.push(:diameter_too_large) }
   if plot.crowding_starts_slowed() { warnings.push(:crowding_data_starts_late) }
 

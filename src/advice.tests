@@ -84,7 +84,7 @@ fn advise_standing(age: Int, diameter_cm: F64) -> Advice {
 test "trees that are on the growth curve are felled when a new planting would be, or else today" {
   age = each(1..=20)
   advice = advise_standing(age, 2.0 * F64(age))
-  expect advice.best.harvest.age == max(age, 13) and advice.next_planting.harvest.age == 13
+  expect advice.best.harvest.age == max(age, 13) and advice.next_planting().harvest.age == 13
   expect advice.warnings.has(:limited_by_growth_data) == (age == 20)
 }
 
@@ -114,10 +114,10 @@ test "teak doesn't pay if replanting doesn't, whatever the standing trees are wo
 
   advice = advise(plot)
   expect advice.warnings.has(:does_not_pay)
-  expect advice.best.worth_today(plot, advice.next_planting) > 0.0
+  expect advice.best.worth_today(plot, advice.next_planting()) > 0.0
 }
 
-fn narrowed_after(advice: Advice) -> List<Int> {
+fn exact_through_ages(advice: Advice) -> List<Int> {
   advice.warnings.filter_map(warning => if warning is :search_narrowed(age) {
     Int(age)
   } else {
@@ -136,7 +136,7 @@ test "dropped schedules are warned of once, with the lower age of the two planti
     proposal => not proposal.is_exact
   )
   ages = inexact.map(proposal => proposal.harvest_age - 1).sorted()
-  expect narrowed_after(advise(plot, room)) == ages.first_items(1)
+  expect exact_through_ages(advise(plot, room)) == ages.first_items(1)
 }
 
 test "standing trees get the best plan, and then the advice for bare land" (
@@ -145,11 +145,11 @@ test "standing trees get the best plan, and then the advice for bare land" (
 ) {
   plot = small.with_standing(today)
   advice = advise(plot)
-  expect advice.next_planting == advise(small.plot()).best
+  expect advice.next_planting() == advise(small.plot()).best
 
   // Here the upkeep is paid year by year, and isn't valued apart.
-  land_value = advice.next_planting.land_value(plot)
-  most = advice.best.worth_today(plot, advice.next_planting)
+  land_value = advice.next_planting().land_value(plot)
+  most = advice.best.worth_today(plot, advice.next_planting())
   var worths = List<F64>()
   for proposal in search.propose(plot) {
     plan = schedule.follow(plot, proposal.choices, proposal.harvest_age)

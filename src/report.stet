@@ -10,9 +10,9 @@ import ./stand { Stand }
 
 // `fewest_trees` adds to the answer to an expense, so it does nothing without one.
 pub fn full(plot: Plot, advice: Advice, family_expense: Expense?, fewest_trees: Bool) -> Text {
-  land_value = advice.next_planting.land_value(plot)
+  land_value = advice.next_planting().land_value(plot)
   var top = headline(advice.best)
-  if plot.standing is not none { top += "Next planting: {headline(advice.next_planting)}" }
+  if plot.standing is not none { top += "Next planting: {headline(advice.next_planting())}" }
 
   var sections: List<Text> = [top]
   for warning in advice.warnings { sections.push(warning_text(plot, advice.best, warning)) }
@@ -165,7 +165,7 @@ fn income_table(plot: Plot, advice: Advice) -> Text {
   }
 
   var notes = unthinned_notes(plot, advice.unthinned)
-  if plot.standing is not none { notes += next_planting_notes(plot, advice.next_planting) }
+  if plot.standing is not none { notes += next_planting_notes(plot, advice.next_planting()) }
   "EXPECTED INCOME, Rp\n{labeled_table(rows)}{notes}"
 }
 
@@ -201,11 +201,11 @@ fn standing_income(plot: Plot, advice: Advice) -> List<List<Text>> {
       "  discounted at {plot.discount_percent}% a year",
       rounded(best.value_from(plot, plot.today())),
     ],
-    ["Land value, replanting forever", rounded(advice.next_planting.land_value(plot))],
-    ["Trees and land today", rounded(best.worth_today(plot, advice.next_planting))],
+    ["Land value, replanting forever", rounded(advice.next_planting().land_value(plot))],
+    ["Trees and land today", rounded(best.worth_today(plot, advice.next_planting()))],
     [
       "  if left unthinned, and felled at age {advice.unthinned.harvest.age}",
-      rounded(advice.unthinned.worth_today(plot, advice.next_planting)),
+      rounded(advice.unthinned.worth_today(plot, advice.next_planting())),
     ],
   ]
 }

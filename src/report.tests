@@ -28,7 +28,7 @@ test "all the warnings can be printed at once, above the schedule" {
     :crowding_data_starts_late,
     :growth_data_starts_late(4),
   ]
-  advised = Advice { best, next_planting: best, unthinned: best, warnings }
+  advised = Advice { best, replanting: :same_schedule, unthinned: best, warnings }
   printed = full(plain(), advised, none, fewest_trees: false)
   expect printed.cut_text("SCHEDULE").0.count("WARNING: ") == 7
 }

@@ -168,7 +168,11 @@ pub fn Schedule.felled_at(self, plot: Plot, age: Age) -> Schedule {
 
 pub fn Schedule.cuts(self) -> List<Cut> { @thinnings + [@harvest] }
 
-pub fn Schedule.first_cut_age(self) -> Age { @thinnings.first()?.age else @harvest.age }
+pub fn Schedule.first_cut_age(self) -> Age {
+  claim (any cut in @cuts() { cut.age == result }) and every cut in @cuts() { result <= cut.age }
+
+  @thinnings.first()?.age else @harvest.age
+}
 
 // Whether the growth data has no later age, which might have been a better one for the harvest.
 pub fn Schedule.is_limited_by_growth_data(self, plot: Plot) -> Bool {

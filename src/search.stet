@@ -68,6 +68,14 @@ pub fn propose(plot: Plot, width: Width = default_width) -> List<Proposal> {
   proposals
 }
 
+// Returns the last harvest age for which every schedule was compared, or none if none was dropped.
+pub fn exact_through(proposals: [Proposal]) -> Age? {
+  claim (result is not none) == any proposal in proposals { not proposal.is_exact }
+
+  first = try proposals.first_where(proposal => not proposal.is_exact)
+  first.harvest_age - 1
+}
+
 // The branches that are still being compared. Two stands are alike if they fall in the same cell,
 // whose width is a fraction of their count and their basal area, and is 0 until the pool first
 // fills.
