@@ -4,15 +4,7 @@ import ./plot { Age, Plot }
 import ./schedule { Choice, Schedule }
 import ./search { Proposal, Width }
 import ./stand
-
-pub type Warning =
-  | limited_by_growth_data
-  | beyond_crowding_data
-  | does_not_pay
-  | search_narrowed(exact_through: Age)
-  | diameter_too_large
-  | crowding_data_starts_late
-  | growth_data_starts_late(youngest_cut: Age)
+import ./warnings { Warning }
 
 pub data Advice {
   best: Schedule,
@@ -79,27 +71,28 @@ pub fn advise(plot: Plot, width: Width = search.default_width) -> Advice {
 
   // The harvest is never past the growth data, and it's flagged just when no later age has data.
   claim any row in plot.growth { result.best.harvest.age <= row.age }
-  claim result.warnings.has(:limited_by_growth_data)
+  claim (any warning in result.warnings { warning is :limited_by_growth_data(_) })
     == every row in plot.growth { row.age <= result.best.harvest.age }
 
   // The other warnings are also given just when they apply.
-  claim result.warnings.has(:beyond_crowding_data)
+  claim (any warning in result.warnings { warning is :outgrows_crowding_data(_, _) })
     == every row in plot.crowding { row.basal_area_m2_per_ha < result.best.peak_basal_area }
-  claim result.warnings.has(:does_not_pay) == (result.next_planting().land_value(plot) <= 0.0)
+  claim (any warning in result.warnings { warning is :does_not_pay(_, _) })
+    == (result.next_planting().land_value(plot) <= 0.0)
   claim (any warning in result.warnings { warning is :search_narrowed(_) })
     == ((any proposal in search.propose(plot, width) { not proposal.is_exact })
       or (plot.standing is not none
         and any proposal in search.propose(plot.cleared(), width) { not proposal.is_exact }))
-  claim result.warnings.has(:diameter_too_large)
+  claim (any warning in result.warnings { warning is :diameter_too_large(_, _, _) })
     == (plot.standing is some(today)
       and today.diameter_cm > 1.5 * stand.uncrowded_diameter_cm(plot, today.age) + 1e-9)
-  claim result.warnings.has(:crowding_data_starts_late)
+  claim (any warning in result.warnings { warning is :crowding_data_starts_late(_) })
     == (plot.crowding[0].basal_area_m2_per_ha > 0.0 and plot.crowding[0].growth_percent < 100.0)
 
   // No planned cut is priced from before the growth data without a warning, which names the
   // youngest.
   claim every age: Age {
-    result.warnings.has(:growth_data_starts_late(age))
+    (any warning in result.warnings { warning is :growth_data_starts_late(_, cut) and cut == age })
       == (result.is_youngest_cut(age) and every row in plot.growth { age < row.age })
   }
 
@@ -126,7 +119,7 @@ pub fn advise(plot: Plot, width: Width = search.default_width) -> Advice {
   exact_through = lower_of(search.exact_through(proposals), replanting.exact_through())
   Advice {
     unthinned: best_unthinned(plot, replanting),
-    warnings: warnings_for(plot, best, replanting.after(best), exact_through),
+    warnings: warnings.all(plot, best, replanting.after(best), exact_through),
     best,
     replanting,
   }
@@ -208,35 +201,4 @@ fn best_unthinned(plot: Plot, replanting: Replanting) -> Schedule {
 
 fn lower_of(age: Age?, other: Age?) -> Age? {
   if age is some(a) and other is some(b) { min(a, b) } else { age else other }
-}
-
-fn warnings_for(
-  plot: Plot,
-  best: Schedule,
-  next_planting: Schedule,
-  exact_through: Age?,
-) -> List<Warning> {
-  claim result.has(:limited_by_growth_data) == best.is_limited_by_growth_data(plot)
-  claim result.has(:beyond_crowding_data) == best.outgrows_crowding_data(plot)
-  claim result.has(:does_not_pay) == (next_planting.land_value(plot) <= 0.0)
-  claim (any warning in result { warning is :search_narrowed(_) }) == (exact_through is not none)
-  claim result.has(:diameter_too_large) == stand.is_measured_too_large(plot)
-  claim result.has(:crowding_data_starts_late) == plot.crowding_starts_slowed()
-  claim every age: Age {
-    result.has(:growth_data_starts_late(age))
-      == (age == min(best.first_cut_age(), next_planting.first_cut_age())
-        and age < plot.growth[0].age)
-  }
-
-  var warnings = List<Warning>()
-  if best.is_limited_by_growth_data(plot) { warnings.push(:limited_by_growth_data) }
-  if best.outgrows_crowding_data(plot) { warnings.push(:beyond_crowding_data) }
-  if next_planting.land_value(plot) <= 0.0 { warnings.push(:does_not_pay) }
-  if exact_through is some(age) { warnings.push(:search_narrowed(age)) }
-  if stand.is_measured_too_large(plot) { warnings.push(:diameter_too_large) }
-  if plot.crowding_starts_slowed() { warnings.push(:crowding_data_starts_late) }
-
-  youngest_cut = min(best.first_cut_age(), next_planting.first_cut_age())
-  if youngest_cut < plot.growth[0].age { warnings.push(:growth_data_starts_late(youngest_cut)) }
-  warnings
 }

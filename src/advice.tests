@@ -21,12 +21,12 @@ test "a harvest is flagged at the end of the data, and not a year before it" {
   ]
   advice = advise(Plot { ..roomy(25.0), growth, thinning: ThinningRules { max_percent: 0 } })
   expect advice.best.harvest.age == min(last_age, 13)
-  expect advice.warnings.has(:limited_by_growth_data) == (last_age <= 13)
+  expect advice.warnings.any(warning => warning is :limited_by_growth_data(_)) == (last_age <= 13)
 }
 
 test "a stand that outgrows the crowding data is flagged" {
   plot = Plot { ..roomy(25.0), crowding: [crowding(1.0, 100.0, 0.0)] }
-  expect advise(plot).warnings == [:beyond_crowding_data]
+  expect advise(plot).warnings is [:outgrows_crowding_data(_, _)]
 }
 
 // The last year before the harvest at 13 begins with 100 trees of 24 cm, which cover 4.5239 m2.
@@ -37,17 +37,18 @@ test "the crowding warning begins as soon as the stand is past the data" {
 
   (data_end, is_flagged) = each((peak - 1e-9, true), (peak, false), (peak + 1e-9, false))
   plot = Plot { ..unthinned, crowding: [crowding(1.0, 100.0, 0.0), crowding(data_end, 100.0, 0.0)] }
-  expect advise(plot).warnings.has(:beyond_crowding_data) == is_flagged
+  expect advise(plot).warnings.any(warning => warning is :outgrows_crowding_data(_, _))
+    == is_flagged
 }
 
 test "a plot that loses money is flagged" {
   plot = Plot { ..roomy(25.0), costs: Costs { planting: 1_000_000_000 } }
-  expect advise(plot).warnings.has(:does_not_pay)
+  expect advise(plot).warnings.has(:does_not_pay(25.0, is_bare_land: true))
 }
 
 test "of ages that are worth the same, the earliest is chosen" {
   advice = advise(Plot { ..roomy(10.0), prices: [price(0.0, [1.0], 0)] })
-  expect advice.best.harvest.age == 1 and advice.warnings == [:does_not_pay]
+  expect advice.best.harvest.age == 1 and advice.warnings is [:does_not_pay(_, _)]
 }
 
 test "upkeep, which every schedule pays forever, doesn't break a tie" {
@@ -60,7 +61,7 @@ test "upkeep, which every schedule pays forever, doesn't break a tie" {
 
   advice = advise(plot)
   expect advice.best.harvest.age == 1 and advice.unthinned.harvest.age == 1
-  expect advice.warnings == [:does_not_pay]
+  expect advice.warnings is [:does_not_pay(_, _)]
 }
 
 test "the advice is never worse than not thinning" (small: SmallPlot) {
@@ -85,7 +86,7 @@ test "trees that are on the growth curve are felled when a new planting would be
   age = each(1..=20)
   advice = advise_standing(age, 2.0 * F64(age))
   expect advice.best.harvest.age == max(age, 13) and advice.next_planting().harvest.age == 13
-  expect advice.warnings.has(:limited_by_growth_data) == (age == 20)
+  expect advice.warnings.any(warning => warning is :limited_by_growth_data(_)) == (age == 20)
 }
 
 test "a few young trees are cleared today, to make way for a full planting" {
@@ -113,7 +114,7 @@ test "teak doesn't pay if replanting doesn't, whatever the standing trees are wo
   }
 
   advice = advise(plot)
-  expect advice.warnings.has(:does_not_pay)
+  expect advice.warnings.has(:does_not_pay(25.0, is_bare_land: false))
   expect advice.best.worth_today(plot, advice.next_planting()) > 0.0
 }
 
@@ -184,14 +185,15 @@ test "a diameter is warned of as soon as it's past 1.5 times the growth curve's"
     standing: standing(age, 100, F64(limit + excess) / 100.0),
   }
 
-  expect advise(plot).warnings.has(:diameter_too_large) == (excess > 0)
+  expect advise(plot).warnings.any(warning => warning is :diameter_too_large(_, _, _))
+    == (excess > 0)
 }
 
 test "crowding data starts late only if its first row is above 0 and already slows growth" {
   (basal_area, growth_percent) = (each(0.0, 0.1), each(99.9, 100.0))
   rows = [crowding(basal_area, growth_percent, 0.0), crowding(100.0, 90.0, 0.0)]
   plot = Plot { ..roomy(25.0), crowding: rows, thinning: ThinningRules { max_percent: 0 } }
-  expect advise(plot).warnings.has(:crowding_data_starts_late)
+  expect advise(plot).warnings.any(warning => warning is :crowding_data_starts_late(_))
     == ((basal_area, growth_percent) == (0.1, 99.9))
 }
 
@@ -207,14 +209,15 @@ fn with_data_from(age: Int) -> Plot {
 
 test "growth data starts late only if a cut comes before its first row" {
   expect advise(with_data_from(each(12, 13))).warnings == []
-  expect advise(with_data_from(14)).warnings == [:growth_data_starts_late(13)]
+  expect advise(with_data_from(14)).warnings == [:growth_data_starts_late(14, 13)]
 }
 
 // Three trees of age 5 are cleared today, and trees of age 15 are felled today.
 test "the youngest cut is named, whether it's the standing trees' or the next planting's" {
   (today, youngest) = each((standing(5, 3, 10.0), 5), (standing(15, 100, 30.0), 13))
-  plot = Plot { ..with_data_from(each(14, 16)), standing: today }
-  expect advise(plot).warnings == [:growth_data_starts_late(youngest)]
+  first_age = each(14, 16)
+  plot = Plot { ..with_data_from(first_age), standing: today }
+  expect advise(plot).warnings == [:growth_data_starts_late(first_age, youngest)]
 }
 
 test "a plot can get every warning, and they come in order" {
@@ -227,12 +230,12 @@ test "a plot can get every warning, and they come in order" {
   }
 
   expect advise(plot, 5).warnings is [
-    :limited_by_growth_data,
-    :beyond_crowding_data,
-    :does_not_pay,
+    :limited_by_growth_data(_),
+    :outgrows_crowding_data(_, _),
+    :does_not_pay(_, _),
     :search_narrowed(_),
-    :diameter_too_large,
-    :crowding_data_starts_late,
-    :growth_data_starts_late(_),
+    :diameter_too_large(_, _, _),
+    :crowding_data_starts_late(_),
+    :growth_data_starts_late(_, _),
   ]
 }

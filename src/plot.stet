@@ -137,17 +137,14 @@ fn Standing.trees_not_lost(self) -> Int { @trees + @thinned.sum(past => past.tre
 // A misspelled name is refused, so that it can't silently leave a cost at its default.
 pub fn read(source: [u8]) -> Plot { json.decode_strict<Plot>(source) }
 
+pub fn Plot.first_growth_row(self) -> GrowthRow { @growth[0] }
+pub fn Plot.first_crowding_row(self) -> CrowdingRow { @crowding[0] }
+
 // The age at which the growth data ends. No tree is grown past it.
 pub fn Plot.last_age(self) -> Age { @growth[@growth.size - 1].age }
 
 // The basal area at which the crowding data ends.
 pub fn Plot.last_basal_area(self) -> F64 { @crowding[@crowding.size - 1].basal_area_m2_per_ha }
-
-// Whether the crowding data leaves out the basal areas at which growth begins to slow.
-pub fn Plot.crowding_starts_slowed(self) -> Bool {
-  first = @crowding[0]
-  first.basal_area_m2_per_ha > 0.0 and first.growth_percent < 100.0
-}
 
 // The same land after its harvest.
 pub fn Plot.cleared(self) -> Plot { Plot { ..self, standing: none } }

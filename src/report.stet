@@ -1,12 +1,12 @@
 // Words the advice for the terminal.
 import unicode
-import ./advice { Advice, Warning }
+import ./advice { Advice }
 import ./early
 import ./expense { Answer, Expense, Fallback, Wait }
 import ./money
 import ./plot { Age, Plot, SoFar, Tenths }
 import ./schedule { Cut, Schedule }
-import ./stand { Stand }
+import ./warnings { Warning }
 
 // `fewest_trees` adds to the answer to an expense, so it does nothing without one.
 pub fn full(plot: Plot, advice: Advice, family_expense: Expense?, fewest_trees: Bool) -> Text {
@@ -15,7 +15,7 @@ pub fn full(plot: Plot, advice: Advice, family_expense: Expense?, fewest_trees: 
   if plot.standing is not none { top += "Next planting: {headline(advice.next_planting())}" }
 
   var sections: List<Text> = [top]
-  for warning in advice.warnings { sections.push(warning_text(plot, advice.best, warning)) }
+  for warning in advice.warnings { sections.push(warning_text(warning)) }
   sections.push(schedule_table(plot, advice.best))
   sections.push(log_table(plot, advice.best))
   sections.push(income_table(plot, advice))
@@ -41,21 +41,21 @@ fn headline(best: Schedule) -> Text {
   "{thinning}. Fell at age {best.harvest.age}.\n"
 }
 
-fn warning_text(plot: Plot, best: Schedule, warning: Warning) -> Text {
+fn warning_text(warning: Warning) -> Text {
   match warning {
-    :limited_by_growth_data => """
-      WARNING: This harvest age is limited by the growth data, which ends at age {plot.last_age()}.
+    :limited_by_growth_data(last_age) => """
+      WARNING: This harvest age is limited by the growth data, which ends at age {last_age}.
       A later harvest may be better. Add older ages to the growth curve.
 
       """
-    :beyond_crowding_data => """
-      WARNING: The stand reaches {best.peak_basal_area.to_fixed(1)} m2/ha, but the crowding data ends at {plot.last_basal_area()}.
+    :outgrows_crowding_data(peak_basal_area, last_basal_area) => """
+      WARNING: The stand reaches {peak_basal_area.to_fixed(1)} m2/ha, but the crowding data ends at {last_basal_area}.
       Its last row was used beyond that, which may overstate growth.
 
       """
-    :does_not_pay => """
-      WARNING: Teak doesn't pay here at a discount rate of {plot.discount_percent}%.
-      {if plot.standing is none { "This schedule only loses the least" } else { "This plan still assumes replanting" }}.
+    :does_not_pay(discount_percent, is_bare_land) => """
+      WARNING: Teak doesn't pay here at a discount rate of {discount_percent}%.
+      {if is_bare_land { "This schedule only loses the least" } else { "This plan still assumes replanting" }}.
 
       """
     :search_narrowed(exact_through) => """
@@ -63,22 +63,18 @@ fn warning_text(plot: Plot, best: Schedule, warning: Warning) -> Text {
       A better one may exist. To compare all, tighten the thinning rules or raise --search-width.
 
       """
-    :diameter_too_large => {
-      measured = Stand.today(plot).diameter_cm.to_fixed(1)
-      uncrowded = stand.uncrowded_diameter_cm(plot, plot.today()).to_fixed(1)
-      """
-        WARNING: The trees measure {measured} cm, but an uncrowded tree has {uncrowded} cm at age {plot.today()}.
-        Check that this is the diameter, not the girth.
+    :diameter_too_large(measured_cm, uncrowded_cm, age) => """
+      WARNING: The trees measure {measured_cm.to_fixed(1)} cm, but an uncrowded tree has {uncrowded_cm.to_fixed(1)} cm at age {age}.
+      Check that this is the diameter, not the girth.
 
-        """
-    }
-    :crowding_data_starts_late => """
-      WARNING: The crowding data starts at {plot.crowding[0].basal_area_m2_per_ha} m2/ha, where growth is already slowed.
+      """
+    :crowding_data_starts_late(first_basal_area) => """
+      WARNING: The crowding data starts at {first_basal_area} m2/ha, where growth is already slowed.
       Its first row was used below that, which may understate growth.
 
       """
-    :growth_data_starts_late(youngest_cut) => """
-      WARNING: The growth data starts at age {plot.growth[0].age}, after the cut at age {youngest_cut}.
+    :growth_data_starts_late(first_age, youngest_cut) => """
+      WARNING: The growth data starts at age {first_age}, after the cut at age {youngest_cut}.
       Add younger ages to the growth curve.
 
       """
@@ -212,11 +208,11 @@ fn standing_income(plot: Plot, advice: Advice) -> List<List<Text>> {
 
 fn unthinned_notes(plot: Plot, unthinned: Schedule) -> Text {
   var notes = ""
-  if unthinned.is_limited_by_growth_data(plot) {
+  if warnings.limited_by_growth_data(plot, unthinned) is not none {
     notes += "The never-thinned harvest age is limited by the growth data, so its value may be understated.\n"
   }
 
-  if unthinned.outgrows_crowding_data(plot) {
+  if warnings.outgrows_crowding_data(plot, unthinned) is not none {
     notes += "The never-thinned stand outgrows the crowding data, so its value may be overstated.\n"
   }
 
@@ -225,11 +221,11 @@ fn unthinned_notes(plot: Plot, unthinned: Schedule) -> Text {
 
 fn next_planting_notes(plot: Plot, next_planting: Schedule) -> Text {
   var notes = ""
-  if next_planting.is_limited_by_growth_data(plot) {
+  if warnings.limited_by_growth_data(plot, next_planting) is not none {
     notes += "The next planting's harvest age is limited by the growth data.\n"
   }
 
-  if next_planting.outgrows_crowding_data(plot) {
+  if warnings.outgrows_crowding_data(plot, next_planting) is not none {
     notes += "The next planting outgrows the crowding data.\n"
   }
 

@@ -20,13 +20,13 @@ test "logs are listed from the stump up, each under its own class" {
 test "all the warnings can be printed at once, above the schedule" {
   best = schedule.follow(plain(), [], 20)
   warnings: List<Warning> = [
-    :limited_by_growth_data,
-    :beyond_crowding_data,
-    :does_not_pay,
+    :limited_by_growth_data(20),
+    :outgrows_crowding_data(11.3, 0.0),
+    :does_not_pay(10.0, is_bare_land: true),
     :search_narrowed(4),
-    :diameter_too_large,
-    :crowding_data_starts_late,
-    :growth_data_starts_late(4),
+    :diameter_too_large(30.0, 8.0, 4),
+    :crowding_data_starts_late(1.0),
+    :growth_data_starts_late(20, 4),
   ]
   advised = Advice { best, replanting: :same_schedule, unthinned: best, warnings }
   printed = full(plain(), advised, none, fewest_trees: false)

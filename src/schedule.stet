@@ -174,19 +174,6 @@ pub fn Schedule.first_cut_age(self) -> Age {
   @thinnings.first()?.age else @harvest.age
 }
 
-// Whether the growth data has no later age, which might have been a better one for the harvest.
-pub fn Schedule.is_limited_by_growth_data(self, plot: Plot) -> Bool {
-  claim result == every row in plot.growth { row.age <= @harvest.age }
-
-  @harvest.age >= plot.last_age()
-}
-
-pub fn Schedule.outgrows_crowding_data(self, plot: Plot) -> Bool {
-  claim result == every row in plot.crowding { row.basal_area_m2_per_ha < @peak_basal_area }
-
-  @peak_basal_area > plot.last_basal_area()
-}
-
 pub fn Schedule.trees_thinned(self) -> Int { @so_far.thinned + @thinnings.sum(cut => cut.trees) }
 
 pub fn Schedule.trees_lost(self) -> Int {

@@ -81,21 +81,13 @@ pub fn Stand.trunk(self, plot: Plot) -> Trunk {
   Trunk.measure(@diameter_cm, uncrowded(plot, @age, row => row.height_m))
 }
 
-// Whether the standing trees are so far above the growth curve that their girth may have been
-// entered.
-pub fn is_measured_too_large(plot: Plot) -> Bool {
-  today = plot.standing else return false
-  rounding_cm = 1e-9  // Without this, 29.85 would be more than 1.5 times 19.9.
-  today.diameter_cm > 1.5 * uncrowded_diameter_cm(plot, today.age) + rounding_cm
-}
-
 pub fn uncrowded_diameter_cm(plot: Plot, age: Int) -> F64 {
   uncrowded(plot, age, row => row.diameter_cm)
 }
 
 // Before the first row of the growth curve, a tree grows evenly from nothing.
 fn uncrowded(plot: Plot, age: Int, size: fn(GrowthRow) -> F64) -> F64 {
-  first = plot.growth[0]
+  first = plot.first_growth_row()
   if age < first.age { return size(first) * F64(age) / F64(first.age) }
   curve.value_at(plot.growth, F64(age), row => (F64(row.age), size(row)))
 }
