@@ -244,13 +244,10 @@ pub fn smallest_thinning(plot: Plot, best: Schedule, expense: Expense) -> Smalle
       and every fewer in 0..cut.trees { cash_from(plot, whole, fewer) < expense.rupiah }
   }
 
-  // However much a family needs, it's never told to thin past the allowed share, or to clear the
-  // plot.
-  claim if result is :enough(cut) {
-    cut.trees * 100 <= cut.standing * plot.thinning.max_percent and 0 < cut.trees < cut.standing
-  }
+  // However much a family needs, it's never told to clear the plot.
+  claim if result is :enough(cut) { 0 < cut.trees < cut.standing }
 
-  // Nor does it take the year's thinning past that share, counting one that was made today.
+  // Nor is it told to thin past the year's allowed share, counting a thinning that was made today.
   claim if result is :enough(cut) {
     schedule.keeps_to_yearly_share(plot, cut.age, cut.trees, cut.standing)
   }

@@ -1,7 +1,7 @@
 // What the adviser enters about a plot, and how it's read from JSON.
 //
-// The ranges are far beyond any real plot. They catch a wrong unit, and keep every sum of rupiah
-// inside an Int.
+// The ranges are far beyond any real plot. They keep every sum of rupiah inside an Int, but they
+// don't catch a slip of unit, such as an area in m2.
 import json { Json }
 
 pub type Age = Int where 0 <= it <= 200

@@ -1,5 +1,6 @@
-// The record of one planting, from today to the harvest. Every number in a report comes from a
-// Schedule, and only `follow` can make one, so the rules here hold whatever the search proposes.
+// The record of one planting, from today to the harvest. Only `follow` can make a Schedule, so the
+// rules here hold of every planned cut, whatever the search proposes. A thinning for an expense is
+// a Cut outside any Schedule, and `expense.smallest_thinning` has its own claims about it.
 import ./money
 import ./plot { Age, Plot, Share, SoFar, Trees }
 import ./stand { Stand }
