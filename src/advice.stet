@@ -56,8 +56,8 @@ pub fn advise(plot: Plot, width: Width = search.default_width) -> Advice {
   claim identical(result.best, schedule.follow(plot, result.best.choices, result.best.harvest.age))
 
   // No cut is advised for a past year.
-  claim if plot.standing is some(today) {
-    every cut in result.best.cuts() { cut.age >= today.age }
+  claim if plot.standing is some(measured) {
+    every cut in result.best.cuts() { cut.age >= measured.age }
   }
 
   // However narrow the search, the advised thinnings keep to the adviser's rules.
@@ -84,8 +84,8 @@ pub fn advise(plot: Plot, width: Width = search.default_width) -> Advice {
       or (plot.standing is not none
         and any proposal in search.propose(plot.cleared(), width) { not proposal.is_exact }))
   claim (any warning in result.warnings { warning is :diameter_too_large(_, _, _) })
-    == (plot.standing is some(today)
-      and today.diameter_cm > 1.5 * stand.uncrowded_diameter_cm(plot, today.age) + 1e-9)
+    == (plot.standing is some(measured)
+      and measured.diameter_cm > 1.5 * stand.uncrowded_diameter_cm(plot, measured.age) + 1e-9)
   claim (any warning in result.warnings { warning is :crowding_data_starts_late(_) })
     == (plot.crowding[0].basal_area_m2_per_ha > 0.0 and plot.crowding[0].growth_percent < 100.0)
 

@@ -128,10 +128,10 @@ fn exact_through_ages(advice: Advice) -> List<Int> {
 
 test "dropped schedules are warned of once, with the lower age of the two plantings" (
   small: SmallPlot,
-  today: SmallStanding,
+  trees: SmallStanding,
   width: u8,
 ) {
-  plot = small.with_standing(today)
+  plot = small.with_standing(trees)
   room = 1 + Int(width) % 20
   inexact = (search.propose(plot, room) + search.propose(small.plot(), room)).filter(
     proposal => not proposal.is_exact
@@ -142,9 +142,9 @@ test "dropped schedules are warned of once, with the lower age of the two planti
 
 test "standing trees get the best plan, and then the advice for bare land" (
   small: SmallPlot,
-  today: SmallStanding,
+  trees: SmallStanding,
 ) {
-  plot = small.with_standing(today)
+  plot = small.with_standing(trees)
   advice = advise(plot)
   expect advice.next_planting() == advise(small.plot()).best
 
@@ -214,9 +214,9 @@ test "growth data starts late only if a cut comes before its first row" {
 
 // Three trees of age 5 are cleared today, and trees of age 15 are felled today.
 test "the youngest cut is named, whether it's the standing trees' or the next planting's" {
-  (today, youngest) = each((standing(5, 3, 10.0), 5), (standing(15, 100, 30.0), 13))
+  (trees, youngest) = each((standing(5, 3, 10.0), 5), (standing(15, 100, 30.0), 13))
   first_age = each(14, 16)
-  plot = Plot { ..with_data_from(first_age), standing: today }
+  plot = Plot { ..with_data_from(first_age), standing: trees }
   expect advise(plot).warnings == [:growth_data_starts_late(first_age, youngest)]
 }
 

@@ -97,16 +97,16 @@ type SmallCount = Int where 1 <= it <= 100
 // allows. The past thinnings take one tree each, and keep to no rules.
 pub data SmallStanding { age: u8, lost: u8, diameter_cm: SmallCount, was_thinned: [Bool; 7] }
 
-pub fn SmallPlot.with_standing(self, today: SmallStanding) -> Plot {
-  age = 1 + Int(today.age) % @years
+pub fn SmallPlot.with_standing(self, drawn: SmallStanding) -> Plot {
+  age = 1 + Int(drawn.age) % @years
   var thinned = List<(Int, Int)>()
   for past in 1..=age {
-    if today.was_thinned[past - 1] and thinned.size + 1 < @trees { thinned.push((past, 1)) }
+    if drawn.was_thinned[past - 1] and thinned.size + 1 < @trees { thinned.push((past, 1)) }
   }
 
   left = @trees - thinned.size
-  trees = left - Int(today.lost) % left
-  Plot { ..@plot(), standing: standing(age, trees, F64(today.diameter_cm) / 2.0, thinned) }
+  trees = left - Int(drawn.lost) % left
+  Plot { ..@plot(), standing: standing(age, trees, F64(drawn.diameter_cm) / 2.0, thinned) }
 }
 
 pub fn SmallPlot.plot(self) -> Plot {

@@ -110,7 +110,7 @@ pub fn follow(plot: Plot, choices: [Choice], harvest_age: Age) -> Schedule {
   claim every cut in result.thinnings { identical(cut.timber, cut.trunk.timber(plot)) }
   claim identical(result.harvest.timber, result.harvest.trunk.timber(plot))
 
-  var stand = Stand.today(plot), thinnings = List<Cut>(), lost = 0, peak_basal_area = 0.0
+  var stand = Stand.initial(plot), thinnings = List<Cut>(), lost = 0, peak_basal_area = 0.0
   while stand.age < harvest_age {
     invariant lost >= 0 and gone(thinnings) + lost + stand.standing == plot.so_far().standing
     invariant thinnings.size <= choices.count(choice => choice.age < stand.age)

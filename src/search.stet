@@ -42,7 +42,7 @@ pub fn propose(plot: Plot, width: Width = default_width) -> List<Proposal> {
   claim every proposal in result { are_allowed(proposal.choices, plot) }
 
   var pool = Pool { room: width }
-  pool.add(plot, Branch { stand: Stand.today(plot), choices: Frozen.of([]) })
+  pool.add(plot, Branch { stand: Stand.initial(plot), choices: Frozen.of([]) })
 
   var proposals = List<Proposal>()
   for age in plot.first_harvest_age()..=plot.last_age() {

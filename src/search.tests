@@ -61,10 +61,10 @@ test "a narrow search keeps to the rules, and is unbeaten where it says it's exa
 
 test "a search from standing trees keeps to the rules, and is unbeaten where it's exact" (
   small: SmallPlot,
-  today: SmallStanding,
+  trees: SmallStanding,
   width: u8,
 ) {
-  _ = expect_unbeaten(small.with_standing(today), each(default_width, 1 + Int(width) % 40))
+  _ = expect_unbeaten(small.with_standing(trees), each(default_width, 1 + Int(width) % 40))
 }
 
 fn crowded() -> SmallPlot {
@@ -122,7 +122,7 @@ test "a fourth thinning is made if it's allowed, and a fifth that doesn't pay is
 
 // Returns the branch at age 6 that was thinned by one step at each of these ages.
 fn thinned_at(plot: Plot, ages: [Age]) -> Branch {
-  var stand = Stand.today(plot)
+  var stand = Stand.initial(plot)
   for age in 1..=6 {
     _ = stand.grow(plot)
     if ages.has(age) { _ = stand.thin(plot.thinning, 1) }

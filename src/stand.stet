@@ -20,7 +20,7 @@ pub type Stand {
   claim @loss_carry < million
 
 // The trees as they were measured, or the seedlings if the land is bare.
-pub fn Stand.today(plot: Plot) -> Stand {
+pub fn Stand.initial(plot: Plot) -> Stand {
   claim result.age == plot.today() and result.standing == plot.so_far().standing
 
   Stand {

@@ -1,7 +1,7 @@
 import ./samples { crowding, plain, standing }
 
 fn grown(plot: Plot, years: Int) -> Stand {
-  var stand = Stand.today(plot)
+  var stand = Stand.initial(plot)
   for _ in 0..years { _ = stand.grow(plot) }
   stand
 }
@@ -61,7 +61,7 @@ test "a plot can lose every tree, and no more" {
 
 test "a thinning is rounded down, and its last step stops at the allowed share" {
   cuts = [1, 2, 3, 4].map(steps => {
-    var stand = Stand.today(Plot { ..plain(), trees_planted: 19 })
+    var stand = Stand.initial(Plot { ..plain(), trees_planted: 19 })
     stand.thin(ThinningRules { max_percent: 25, step_percent: 10 }, steps)
   })
 

@@ -79,7 +79,7 @@ def schedules(rules, first_age, harvest_age, count):
                 yield {age: share, **rest}
 
 
-def today_of(plot):
+def standing_of(plot):
     """Bare land is like seedlings of age 0."""
     seedlings = {"age": 0, "trees": plot["trees_planted"]}
     return {"thinned": [], **plot.get("standing", seedlings)}
@@ -87,10 +87,10 @@ def today_of(plot):
 
 def keeps_to_rules(plot, ages):
     """Whether thinnings at these ages may follow those that were made."""
-    rules, today = plot["thinning"], today_of(plot)
-    made = [past["age"] for past in today["thinned"]]
+    rules, measured = plot["thinning"], standing_of(plot)
+    made = [past["age"] for past in measured["thinned"]]
     return all(
-        age >= today["age"]
+        age >= measured["age"]
         and age >= rules["first_age"]
         and len(made) + len(ages) <= rules["max_count"]
         and all(abs(age - other) >= rules["min_years_apart"] for other in made + ages[:i])
@@ -110,19 +110,19 @@ def advise(plot, printed_cuts, next_planting=None):
 
     Amounts are discounted to today. Only standing trees have a `next_planting`.
     """
-    today = today_of(plot)
-    now = today["age"]
+    measured = standing_of(plot)
+    today = measured["age"]
     costs, rules, interest = plot["costs"], plot["thinning"], 1 + plot["discount_percent"] / 100
     uncrowded = functools.cache(lambda name, age: read_growth(plot, name, age))
     tree_value = functools.cache(lambda mm, cm: trunk_value(plot, mm, cm))
 
     def follow(thinnings, harvest_age):
-        trees, value, cuts = today["trees"], 0 if next_planting else -costs["planting"], []
-        diameter = today.get("diameter_cm", uncrowded("diameter_cm", 0))
+        trees, value, cuts = measured["trees"], 0 if next_planting else -costs["planting"], []
+        diameter = measured.get("diameter_cm", uncrowded("diameter_cm", 0))
         lost, millionths_lost, peak_basal_area = 0, 0, 0
-        for age in range(now, harvest_age + 1):
+        for age in range(today, harvest_age + 1):
             cash = 0
-            if age > now:
+            if age > today:
                 basal_area = trees * math.pi * (diameter / 200) ** 2 / plot["area_ha"]
                 peak_basal_area = max(peak_basal_area, basal_area)
                 growth_percent, loss_percent = (
@@ -144,17 +144,17 @@ def advise(plot, printed_cuts, next_planting=None):
                 cuts.append(Cut(age, newly_lost, trees, cut, sales, bill, sales - bill))
                 cash += sales - bill
                 trees -= cut
-            value += cash / interest ** (age - now)
+            value += cash / interest ** (age - today)
         if next_planting:
             land_value = next_planting.land_value
-            worth = value + land_value / interest ** (harvest_age - now)
+            worth = value + land_value / interest ** (harvest_age - today)
         else:
             worth = land_value = value / (1 - interest**-harvest_age)
         return Planting(cuts, value, land_value, worth, peak_basal_area, thinnings)
 
     plantings = [
         follow(thinnings, harvest_age)
-        for harvest_age in range(max(now, 1), plot["growth"][-1]["age"] + 1)
+        for harvest_age in range(max(today, 1), plot["growth"][-1]["age"] + 1)
         for thinnings in schedules(rules, rules["first_age"], harvest_age, rules["max_count"])
         if keeps_to_rules(plot, list(thinnings))
     ]
@@ -163,10 +163,10 @@ def advise(plot, printed_cuts, next_planting=None):
 
     # The cost is the fall in the value of all plantings when just the first is cut short.
     fellings = []
-    for age in range(max(now, 1), best.cuts[-1].age + 1):
+    for age in range(max(today, 1), best.cuts[-1].age + 1):
         short = follow(best.thinnings, age)
-        value = short.present_value + best.land_value / interest ** (age - now)
-        cost = (best.worth - value) * interest ** (age - now)
+        value = short.present_value + best.land_value / interest ** (age - today)
+        cost = (best.worth - value) * interest ** (age - today)
         fellings.append(Felling(age, short.cuts[-1].net, cost, short.cuts[-1]))
     return best, unthinned, fellings
 
@@ -190,10 +190,10 @@ def check_schedule(printed, plot, best):
     assert re.findall(r"\d+", printed.splitlines()[0]) == [str(cut.age) for cut in best.cuts]
 
     *thinnings, harvest = best.cuts
-    today = today_of(plot)
-    thinned = sum(past["trees"] for past in today["thinned"])
-    lost = plot["trees_planted"] - thinned - today["trees"]
-    so_far = f"So far: {thinned} thinned {lost} lost {today['trees']} standing at age {today['age']}"
+    measured = standing_of(plot)
+    thinned = sum(past["trees"] for past in measured["thinned"])
+    lost = plot["trees_planted"] - thinned - measured["trees"]
+    so_far = f"So far: {thinned} thinned {lost} lost {measured['trees']} standing at age {measured['age']}"
     assert (section(printed, "SCHEDULE")[0] == so_far) == ("standing" in plot), so_far
 
     thinned += sum(cut.trees for cut in thinnings)
@@ -216,11 +216,11 @@ def check_warnings(printed, plot, best, next_planting):
         expected.append(f"The stand reaches {best.peak_basal_area:.1f} m2/ha")
     if best.land_value <= 0:
         expected.append("This plan still assumes" if "standing" in plot else "only loses the least")
-    if today := plot.get("standing"):
-        measured, uncrowded = today["diameter_cm"], read_growth(plot, "diameter_cm", today["age"])
-        if measured > 1.5 * uncrowded:
-            curve = f"an uncrowded tree has {uncrowded:.1f} cm at age {today['age']}"
-            expected.append(f"The trees measure {measured:.1f} cm, but {curve}.")
+    if measured := plot.get("standing"):
+        measured_cm, uncrowded = measured["diameter_cm"], read_growth(plot, "diameter_cm", measured["age"])
+        if measured_cm > 1.5 * uncrowded:
+            curve = f"an uncrowded tree has {uncrowded:.1f} cm at age {measured['age']}"
+            expected.append(f"The trees measure {measured_cm:.1f} cm, but {curve}.")
     first_row = plot["crowding"][0]
     if first_row["basal_area_m2_per_ha"] > 0 and first_row["growth_percent"] < 100:
         expected.append(f"The crowding data starts at {first_row['basal_area_m2_per_ha']} m2/ha")
@@ -252,7 +252,7 @@ def check_data_limits(printed, plot, best, unthinned, next_planting):
 
 def check_income(printed, plot, best, unthinned):
     sales = sum(cut.sales for cut in best.cuts)
-    upkeep = (best.cuts[-1].age - today_of(plot)["age"]) * plot["costs"]["upkeep_per_year"]
+    upkeep = (best.cuts[-1].age - standing_of(plot)["age"]) * plot["costs"]["upkeep_per_year"]
     costs = upkeep + sum(cut.costs for cut in best.cuts)
     if "standing" in plot:
         discounted = [best.present_value, best.land_value, best.worth, unthinned.worth]
@@ -280,7 +280,7 @@ def read_early_table(printed):
 
 
 def check_early_table(printed, plot, fellings):
-    assert ("FELLING EARLY" not in printed) == (fellings[-1].age == today_of(plot)["age"])
+    assert ("FELLING EARLY" not in printed) == (fellings[-1].age == standing_of(plot)["age"])
     rows = read_early_table(printed)
     shown = [felling for felling in fellings[:-1] if felling.cash > 0]
     assert [row[:2] for row in rows] == [[felling.age, felling.cash] for felling in shown], shown
@@ -392,7 +392,7 @@ def telling_expenses(best, fellings):
 def cash_by_trees(plot, felling):
     """Returns the net cash of each thinning that the allowed share leaves open at a felling's age."""
     standing, costs = felling.cut.standing, plot["costs"]
-    made = sum(past["trees"] for past in today_of(plot)["thinned"] if past["age"] == felling.age)
+    made = sum(past["trees"] for past in standing_of(plot)["thinned"] if past["age"] == felling.age)
     return {
         trees: felling.cut.sales // standing * trees - costs["per_cut"] - costs["per_tree_cut"] * trees
         for trees in range(1, standing)
