@@ -105,19 +105,20 @@ def best_of(plantings, printed_cuts):
     return min(tied, key=lambda each: (each.cuts[-1].age, len(each.cuts), each.cuts != printed_cuts))
 
 
-def advise(plot, printed_cuts, next_planting=None):
-    """Returns the best planting, the best unthinned one, and a felling of the best at each age.
+class Grower:
+    """Grows one plot's trees, and discounts to today. Only standing trees have a `next_planting`."""
 
-    Amounts are discounted to today. Only standing trees have a `next_planting`.
-    """
-    measured = standing_of(plot)
-    today = measured["age"]
-    costs, rules, interest = plot["costs"], plot["thinning"], 1 + plot["discount_percent"] / 100
-    uncrowded = functools.cache(lambda name, age: read_growth(plot, name, age))
-    tree_value = functools.cache(lambda mm, cm: trunk_value(plot, mm, cm))
+    def __init__(self, plot, next_planting):
+        self.plot, self.next_planting = plot, next_planting
+        self.today = standing_of(plot)["age"]
+        self.interest = 1 + plot["discount_percent"] / 100
+        self.uncrowded = functools.cache(lambda name, age: read_growth(plot, name, age))
+        self.tree_value = functools.cache(lambda mm, cm: trunk_value(plot, mm, cm))
 
-    def follow(thinnings, harvest_age):
-        trees, value, cuts = measured["trees"], 0 if next_planting else -costs["planting"], []
+    def follow(self, thinnings, harvest_age):
+        plot, today, interest, uncrowded = self.plot, self.today, self.interest, self.uncrowded
+        measured, costs = standing_of(plot), plot["costs"]
+        trees, value, cuts = measured["trees"], 0 if self.next_planting else -costs["planting"], []
         diameter = measured.get("diameter_cm", uncrowded("diameter_cm", 0))
         lost, millionths_lost, peak_basal_area = 0, 0, 0
         for age in range(today, harvest_age + 1):
@@ -138,37 +139,45 @@ def advise(plot, printed_cuts, next_planting=None):
 
             cut = trees if age == harvest_age else trees * thinnings.get(age, 0) // 100
             if cut > 0 or age == harvest_age:
-                price = tree_value(nearest(diameter * 10), nearest(uncrowded("height_m", age) * 100))
+                price = self.tree_value(nearest(diameter * 10), nearest(uncrowded("height_m", age) * 100))
                 sales, bill = cut * price, cut * costs["per_tree_cut"] + costs["per_cut"]
                 newly_lost = lost - sum(earlier.lost for earlier in cuts)
                 cuts.append(Cut(age, newly_lost, trees, cut, sales, bill, sales - bill))
                 cash += sales - bill
                 trees -= cut
             value += cash / interest ** (age - today)
-        if next_planting:
-            land_value = next_planting.land_value
+        if self.next_planting:
+            land_value = self.next_planting.land_value
             worth = value + land_value / interest ** (harvest_age - today)
         else:
             worth = land_value = value / (1 - interest**-harvest_age)
         return Planting(cuts, value, land_value, worth, peak_basal_area, thinnings)
 
+
+def search(grower, printed_cuts):
+    """Returns the best planting, and the best unthinned one."""
+    plot, rules = grower.plot, grower.plot["thinning"]
     plantings = [
-        follow(thinnings, harvest_age)
-        for harvest_age in range(max(today, 1), plot["growth"][-1]["age"] + 1)
+        grower.follow(thinnings, harvest_age)
+        for harvest_age in range(max(grower.today, 1), plot["growth"][-1]["age"] + 1)
         for thinnings in schedules(rules, rules["first_age"], harvest_age, rules["max_count"])
         if keeps_to_rules(plot, list(thinnings))
     ]
-    best = best_of(plantings, printed_cuts)
-    unthinned = best_of([planting for planting in plantings if len(planting.cuts) == 1], [])
+    unthinned = [planting for planting in plantings if len(planting.cuts) == 1]
+    return best_of(plantings, printed_cuts), best_of(unthinned, [])
 
-    # The cost is the fall in the value of all plantings when just the first is cut short.
+
+def fellings_of(grower, best):
+    """Returns a felling at each age, up to and including the planned harvest.
+
+    The cost is the fall in the value of all plantings when just the first is cut short.
+    """
     fellings = []
-    for age in range(max(today, 1), best.cuts[-1].age + 1):
-        short = follow(best.thinnings, age)
-        value = short.present_value + best.land_value / interest ** (age - today)
-        cost = (best.worth - value) * interest ** (age - today)
-        fellings.append(Felling(age, short.cuts[-1].net, cost, short.cuts[-1]))
-    return best, unthinned, fellings
+    for age in range(max(grower.today, 1), best.cuts[-1].age + 1):
+        short, interest = grower.follow(best.thinnings, age), grower.interest ** (age - grower.today)
+        value = short.present_value + best.land_value / interest
+        fellings.append(Felling(age, short.cuts[-1].net, (best.worth - value) * interest, short.cuts[-1]))
+    return fellings
 
 
 def run(*options):
@@ -430,7 +439,9 @@ def compare(plot, next_planting=None):
     """Returns the best planting, and the report with the answers to the expenses that were tried."""
     pathlib.Path("plot.json").write_text(json.dumps(plot))
     printed = run()
-    best, unthinned, fellings = advise(plot, read_cuts(printed), next_planting)
+    grower = Grower(plot, next_planting)
+    best, unthinned = search(grower, read_cuts(printed))
+    fellings = fellings_of(grower, best)
     try:
         check_schedule(printed, plot, best)
         if next_planting:
