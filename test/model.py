@@ -217,46 +217,60 @@ def check_next_planting(printed, next_planting):
     assert re.findall(r"\d+", line) == [str(cut.age) for cut in next_planting.cuts], next_planting
 
 
-def check_warnings(printed, plot, best, next_planting):
-    expected = []
-    if best.cuts[-1].age == plot["growth"][-1]["age"]:
-        expected.append(f"limited by the growth data, which ends at age {best.cuts[-1].age}.")
-    if best.peak_basal_area > plot["crowding"][-1]["basal_area_m2_per_ha"]:
-        expected.append(f"The stand reaches {best.peak_basal_area:.1f} m2/ha")
+def is_limited_by_growth_data(plot, planting):
+    return planting.cuts[-1].age == plot["growth"][-1]["age"]
+
+
+def outgrows_crowding_data(plot, planting):
+    return planting.peak_basal_area > plot["crowding"][-1]["basal_area_m2_per_ha"]
+
+
+def expected_warnings(plot, best, next_planting):
+    """Yields some words from each warning, in order."""
+    if is_limited_by_growth_data(plot, best):
+        yield f"limited by the growth data, which ends at age {best.cuts[-1].age}."
+    if outgrows_crowding_data(plot, best):
+        end = plot["crowding"][-1]["basal_area_m2_per_ha"]
+        yield f"The stand reaches {best.peak_basal_area:.1f} m2/ha, but the crowding data ends at {end}."
     if best.land_value <= 0:
-        expected.append("This plan still assumes" if "standing" in plot else "only loses the least")
+        plan = "This plan still assumes" if "standing" in plot else "This schedule only loses the least"
+        yield f"Teak doesn't pay here at a discount rate of {plot['discount_percent']}%.\n{plan}"
     if measured := plot.get("standing"):
-        measured_cm, uncrowded = measured["diameter_cm"], read_growth(plot, "diameter_cm", measured["age"])
-        if measured_cm > 1.5 * uncrowded:
-            curve = f"an uncrowded tree has {uncrowded:.1f} cm at age {measured['age']}"
-            expected.append(f"The trees measure {measured_cm:.1f} cm, but {curve}.")
+        age, diameter = measured["age"], measured["diameter_cm"]
+        uncrowded = read_growth(plot, "diameter_cm", age)
+        if diameter > 1.5 * uncrowded:
+            curve = f"an uncrowded tree has {uncrowded:.1f} cm at age {age}"
+            yield f"The trees measure {diameter:.1f} cm, but {curve}."
     first_row = plot["crowding"][0]
     if first_row["basal_area_m2_per_ha"] > 0 and first_row["growth_percent"] < 100:
-        expected.append(f"The crowding data starts at {first_row['basal_area_m2_per_ha']} m2/ha")
+        yield f"The crowding data starts at {first_row['basal_area_m2_per_ha']} m2/ha"
     start, planned = plot["growth"][0]["age"], best.cuts + (next_planting.cuts if next_planting else [])
     if guessed := [cut.age for cut in planned if cut.age < start]:
-        expected.append(f"The growth data starts at age {start}, after the cut at age {min(guessed)}.")
+        yield f"The growth data starts at age {start}, after the cut at age {min(guessed)}."
+
+
+def check_warnings(printed, plot, best, next_planting):
+    """Just the expected warnings come between the headline and the schedule, and none elsewhere."""
+    expected = list(expected_warnings(plot, best, next_planting))
+    _headline, *warnings = printed[: printed.index("\n\nSCHEDULE")].split("\n\n")
+    assert printed.count("WARNING") == len(warnings) == len(expected), expected
+    for words, warning in zip(expected, warnings):
+        assert warning.startswith("WARNING") and words in warning, (words, warning)
     assert ("Teak doesn't pay" in printed) == (best.land_value <= 0)
-    assert printed.count("WARNING") == len(expected), expected
-    warnings = [part for part in printed.split("\n\n") if part.startswith("WARNING")]
-    assert all(words in warning for words, warning in zip(expected, warnings, strict=True)), expected
 
 
-def check_data_limits(printed, plot, best, unthinned, next_planting):
-    """Each schedule that the report values is flagged just where it runs out of data."""
-    above_schedule = printed[: printed.index("SCHEDULE")]
+def check_notes(printed, plot, unthinned, next_planting):
+    """The other schedules that the income uses are flagged just where they run out of data."""
     below_income = "\n".join(section(printed, "EXPECTED INCOME"))
     of_unthinned, _, of_next = below_income.partition("The next planting")
-    flagged = [(best, above_schedule), (unthinned, of_unthinned)]
+    flagged = [(unthinned, of_unthinned)]
     if next_planting:
         flagged.append((next_planting, of_next))
     else:
         assert "next planting" not in printed.lower()
-    for planting, words in flagged:
-        is_limited = planting.cuts[-1].age == plot["growth"][-1]["age"]
-        is_beyond = planting.peak_basal_area > plot["crowding"][-1]["basal_area_m2_per_ha"]
-        assert ("limited by the growth data" in words) == is_limited, words
-        assert bool(re.search("crowding data(?! starts)", words)) == is_beyond, words
+    for planting, notes in flagged:
+        assert ("limited by the growth data" in notes) == is_limited_by_growth_data(plot, planting), notes
+        assert ("crowding data" in notes) == outgrows_crowding_data(plot, planting), notes
 
 
 def check_income(printed, plot, best, unthinned):
@@ -324,60 +338,74 @@ def check_agrees_with_schedule(printed, answer, rupiah, due_age):
         assert ("No later planned" in answer) == (not enough), (rupiah, answer, enough)
 
 
-def check_expense(best, fellings, rupiah, age):
-    def raises(cash):
-        if cash <= 0:
-            return "raises no cash"
-        verdict = "covers the expense" if cash >= rupiah else f"is Rp {rupiah - cash} short"
-        return f"raises Rp {cash} which {verdict}"
+def raises(cash, rupiah):
+    if cash <= 0:
+        return "raises no cash"
+    verdict = "covers the expense" if cash >= rupiah else f"is Rp {rupiah - cash} short"
+    return f"raises Rp {cash} which {verdict}"
 
-    def if_it_can_wait():
-        for cut in best.cuts:
-            if cut.age > age and cut.net >= rupiah:
-                named = f"planned {'harvest' if cut is harvest else 'thinning'} at age {cut.age}"
-                return f"If it can wait the {named} raises Rp {cut.net} with no early felling."
-        return "No later planned thinning or harvest raises enough."
 
+def if_it_can_wait(best, rupiah, age):
+    for cut in best.cuts:
+        if cut.age > age and cut.net >= rupiah:
+            named = f"planned {'harvest' if cut is best.cuts[-1] else 'thinning'} at age {cut.age}"
+            return f"If it can wait the {named} raises Rp {cut.net} with no early felling."
+    return "No later planned thinning or harvest raises enough."
+
+
+def expected_answer(best, fellings, rupiah, age):
+    """Returns the answer on one line without commas, and the cost that any COST in it stands for."""
     *thinnings, harvest = best.cuts
     thinning_cash = collections.Counter({cut.age: cut.net for cut in thinnings})
     enough = [felling for felling in fellings if felling.age >= age and felling.cash >= rupiah]
     if age >= harvest.age and harvest.net < rupiah:
-        expected = f"The planned harvest at age {harvest.age} {raises(harvest.net)}."
+        expected = f"The planned harvest at age {harvest.age} {raises(harvest.net, rupiah)}."
         expected += " No later harvest was tried for this expense."
     elif age >= harvest.age:
         expected = f"The planned harvest at age {harvest.age} comes by then so keep to the schedule."
-        expected += f" It {raises(harvest.net)}."
+        expected += f" It {raises(harvest.net, rupiah)}."
         if age > harvest.age:
             expected += " That cash has to be saved until the expense is due."
     elif thinning_cash[age] >= rupiah:
-        expected = f"That year's thinning {raises(thinning_cash[age])}. Keep to the schedule."
+        expected = f"That year's thinning {raises(thinning_cash[age], rupiah)}. Keep to the schedule."
     else:
-        expected = f"Felling then {raises(fellings[age - fellings[0].age].cash)}. "
+        expected = f"Felling then {raises(fellings[age - fellings[0].age].cash, rupiah)}. "
         saved = [cut for cut in best.cuts if cut.age >= age]
         if not enough and len(saved) > 1:
             expected += "If the planned thinnings are made no later felling up to the planned harvest"
             expected += f" raises enough. Saving the cash of every planned cut from age {saved[0].age}"
-            expected += f" to {saved[-1].age} {raises(sum(cut.net for cut in saved))}."
+            expected += f" to {saved[-1].age} {raises(sum(cut.net for cut in saved), rupiah)}."
         elif not enough:
             expected += "No later felling up to the planned harvest raises enough."
         elif enough[0].age == age:
-            expected += f"It costs Rp COST against keeping to the schedule. {if_it_can_wait()}"
+            expected += f"It costs Rp COST against keeping to the schedule. {if_it_can_wait(best, rupiah, age)}"
         elif (cash := thinning_cash[enough[0].age]) >= rupiah:
-            expected += f"The planned thinning at age {enough[0].age} {raises(cash)}."
+            expected += f"The planned thinning at age {enough[0].age} {raises(cash, rupiah)}."
         else:
             expected += f"After age {age} felling first raises enough at age {enough[0].age}"
             expected += " at a cost of Rp COST."
             if enough[0].age < harvest.age:
-                expected += f" {if_it_can_wait()}"
+                expected += f" {if_it_can_wait(best, rupiah, age)}"
+    return expected, enough[0].cost if enough else None
 
+
+def run_expense(rupiah, age):
+    """Returns the report, and its answer on one line without commas."""
     printed = run("--expense", str(rupiah), "--at-age", str(age))
-    answer = " ".join(section(printed, f"FAMILY EXPENSE of Rp {rupiah:,} at age {age}\n"))
+    return printed, " ".join(section(printed, f"FAMILY EXPENSE of Rp {rupiah:,} at age {age}\n"))
+
+
+def check_expense(best, fellings, rupiah, age):
+    """Returns the program's answer, once it agrees with the rest of its report and with the model."""
+    printed, answer = run_expense(rupiah, age)
     check_agrees_with_table(printed, answer, rupiah, age)
     check_agrees_with_schedule(printed, answer, rupiah, age)
+
+    expected, cost = expected_answer(best, fellings, rupiah, age)
     match = re.fullmatch(re.escape(expected).replace("COST", r"(\d+)"), answer)
     assert match, (rupiah, age, expected, answer)
-    for cost in match.groups():
-        assert rounds_to(enough[0].cost, int(cost)), (rupiah, age, enough[0], answer)
+    for printed_cost in match.groups():
+        assert rounds_to(cost, int(printed_cost)), (rupiah, age, cost, answer)
     return answer
 
 
@@ -447,7 +475,7 @@ def compare(plot, next_planting=None):
         if next_planting:
             check_next_planting(printed, next_planting)
         check_warnings(printed, plot, best, next_planting)
-        check_data_limits(printed, plot, best, unthinned, next_planting)
+        check_notes(printed, plot, unthinned, next_planting)
         check_income(printed, plot, best, unthinned)
         check_early_table(printed, plot, fellings)
         answers = [check_expense(best, fellings, *due) for due in telling_expenses(best, fellings)]
