@@ -569,22 +569,8 @@ def generated_standing(seed, plot):
     }
 
 
-# The example, with fewer years and choices so that the model can try them all.
-example = json.loads(EXAMPLE.read_text())
-rules = {**example["thinning"], "max_count": 2, "step_percent": 25}
-compare_bare_and_standing(
-    {**example, "growth": example["growth"][:6], "thinning": rules},
-    {"age": 15, "trees": 330, "diameter_cm": 20.4, "thinned": [{"age": 14, "trees": 90}]},
-)
-compare({**example, "growth": example["growth"][:5], "thinning": rules, "discount_percent": 14})
-compare({**example, "growth": example["growth"][:4], "area_ha": 0.01, "trees_planted": 23})
-
 # The generated plots have to reach every kind of schedule, warning and answer.
-plots = [generated_plot(seed) for seed in range(200)]
-reports, standing_reports = zip(
-    *(compare_bare_and_standing(plot, generated_standing(seed, plot)) for seed, plot in enumerate(plots))
-)
-for pattern in [
+SEEN_ON_BARE_LAND = [
     "Don't thin",
     r"Thin at age \d+\.",
     r"Thin at ages \d+ and \d+\.",
@@ -620,10 +606,9 @@ for pattern in [
     r"Thinning \d+ of the \d,\d+ trees",
     r"(?s)\AThin at ages? (\d+)\b.* trees at age \1 raises",
     "No thinning at age",
-]:
-    assert any(re.search(pattern, report) for report in reports), pattern
+]
 
-for pattern in [
+SEEN_WITH_STANDING_TREES = [
     r"standing at age (\d+)\n.*\nThin +\1 ",
     r"standing at age (\d+)\n.*\nFell +\1 ",
     r"So far: [1-9].*\n.*\nThin",
@@ -647,5 +632,37 @@ for pattern in [
     "Saving the cash",
     r"(?s)standing at age (\d+)\n.* trees at age \1 raises",
     "No thinning at age",
-]:
-    assert any(re.search(pattern, report) for report in standing_reports), pattern
+]
+
+
+def check_examples():
+    """Compares the example, with fewer years and choices so that the model can try them all."""
+    example = json.loads(EXAMPLE.read_text())
+    rules = {**example["thinning"], "max_count": 2, "step_percent": 25}
+    compare_bare_and_standing(
+        {**example, "growth": example["growth"][:6], "thinning": rules},
+        {"age": 15, "trees": 330, "diameter_cm": 20.4, "thinned": [{"age": 14, "trees": 90}]},
+    )
+    compare({**example, "growth": example["growth"][:5], "thinning": rules, "discount_percent": 14})
+    compare({**example, "growth": example["growth"][:4], "area_ha": 0.01, "trees_planted": 23})
+
+
+def check_all_seen(patterns, reports):
+    for pattern in patterns:
+        assert any(re.search(pattern, report) for report in reports), pattern
+
+
+def check_generated_plots():
+    bare_reports, standing_reports = [], []
+    for seed in range(200):
+        plot = generated_plot(seed)
+        bare, standing = compare_bare_and_standing(plot, generated_standing(seed, plot))
+        bare_reports.append(bare)
+        standing_reports.append(standing)
+    check_all_seen(SEEN_ON_BARE_LAND, bare_reports)
+    check_all_seen(SEEN_WITH_STANDING_TREES, standing_reports)
+
+
+if __name__ == "__main__":
+    check_examples()
+    check_generated_plots()
