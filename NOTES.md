@@ -46,6 +46,8 @@ The schedule:
   is always tried, even if it isn't a whole number of steps.
 - `min_years_apart` holds only between thinnings, so a thinning can come a year before the harvest.
 - Past thinnings don't lift `first_age`, and one that was made today rules out another today.
+- On a standing plot, the first row's `Lost` counts from today, and the sum under the schedule includes
+  the past.
 - `per_cut` is paid at the harvest even if no tree is left, since the plot still has to be cleared.
 - Diameters are measured to the nearest mm. A log may be sold in any class whose least diameter it meets.
 - Of schedules that are worth the same, the earliest harvest wins, and then the fewest thinnings.
@@ -72,11 +74,16 @@ Early fellings and expenses:
   taken to be spent.
 - A planned cut that loses money counts against the cash that could be saved.
 - If the planned harvest comes by the expense's age but raises too little, the answer says that no later
-  harvest was tried.
+  harvest was tried. If it's enough and the expense comes in a later year, the cash has to be saved.
+- The thinning that `--fewest-trees` names doesn't replace one that `standing` says was made today. It's
+  then a cut of its own, with its own `per_cut`, and its line counts only the further trees.
 
 Input:
-- An option that takes a value is refused the second time even if the value is the same.
-- `"standing": null` means bare land, as if it were left out.
+- An option that takes a value is refused the second time, even if the value is the same. `--expense` and
+  `--at-age` are refused without each other, and `--fewest-trees` without them.
+- `"standing": null` means bare land, as if it were left out. Otherwise the plot is refused unless `age`
+  is from 1 to the growth data's last age, `diameter_cm` is above 0, past thinnings' ages rise from 1 up
+  to `age`, and the counts of trees are each at least 1 and together at most `trees_planted`.
 - A plot file with an unknown name is refused. So is one beyond 200 years, 300 cm, 60 m, a million
   trees, 10,000 ha, Rp 1 billion for a m3 or a tree, or Rp 1 trillion for any other cost. The discount
   rate is 0.01% to 100%, and the allowed share is a whole percent up to 99.
