@@ -90,7 +90,7 @@ Add `--fewest-trees` to learn how few trees could be thinned that year to pay th
 
     tmp/main examples/plot.json --expense 10000000 --at-age 15 --fewest-trees
 
-The answer gets one more line, unless a planned thinning is enough or the harvest comes by then:
+The answer gets one more line, unless that year's planned thinning is enough or the harvest comes by then:
 
     Thinning 41 of the 179 trees at age 15 raises Rp 10,135,705, which covers the expense.
 
